@@ -1,0 +1,18 @@
+// Sorts half floats (F16) and bfloat16 values (BF16), in buffers that the caller provides.
+//
+// Numbers are ordered by value, with -0 just below +0. NaNs come last in both orders, and values
+// that tie keep their input order.
+
+pub module
+
+import ./keys
+
+// The types that can be sorted, which are F16 and BF16.
+pub trait Half = keys.Half
+
+// Either :ascending or :descending.
+pub type Order = keys.Order
+
+// Returns the key that the value is sorted by, for merging or searching sorted arrays. The value
+// with the lower key comes first. Every NaN has the key 0xffff, and no number does.
+pub inline fn key<T: Half>(value: T, order: Order = :ascending) -> u16 { keys.key(value, order) }

@@ -1,0 +1,40 @@
+// Turns a 16-bit float into an unsigned key, so that comparing keys compares the numbers.
+
+import half { BF16, F16 }
+
+// NaNs come last in both orders.
+pub type Order = ascending | descending
+
+// A 16-bit float, whose bits are a sign, then an exponent, then a fraction.
+pub trait Half: Plain {
+  // The bits of positive infinity. Any larger magnitude is a NaN.
+  const infinity_bits: u16
+  bit_pattern(self) -> u16 uses nothing
+}
+
+pub F16 is Half {
+  infinity_bits = 0x7c00
+  fn bit_pattern(self) -> u16 { @bits() }
+}
+
+pub BF16 is Half {
+  infinity_bits = 0x7f80
+  fn bit_pattern(self) -> u16 { @bits() }
+}
+
+// All NaNs share the highest key, so a stable sort leaves them in their input order.
+pub const nan_key: u16 = 0xffff
+
+const sign_bit: u16 = 0x8000
+
+pub inline fn key<T: Half>(value: T, order: Order) -> u16 {
+  bits = value.bit_pattern()
+
+  // Setting the sign bit lifts the positive numbers above the negative ones. Those have every bit
+  // flipped, since a larger magnitude makes them smaller.
+  all_if_negative = u16.wrap(i16.wrap(bits) >> 15)
+  rising = bits ^ (all_if_negative | sign_bit)
+  all_if_descending: u16 = if order is :descending { 0xffff } else { 0 }
+
+  if (bits & ~sign_bit) > T.infinity_bits { nan_key } else { rising ^ all_if_descending }
+}

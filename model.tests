@@ -1,0 +1,46 @@
+// A slow model of the order, written from SPEC.md. It compares decoded numbers, and never uses
+// keys.
+
+import half { BF16, F16 }
+import ./halfsort { Half, Order }
+
+pub trait Decoded: Half + Equal {
+  of_bits(bits: u16) -> Self uses nothing
+  number(self) -> F32 uses nothing
+}
+
+pub F16 is Decoded {
+  fn of_bits(bits: u16) -> F16 { F16.from_bits(bits) }
+  fn number(self) -> F32 { @to_f32() }
+}
+
+pub BF16 is Decoded {
+  fn of_bits(bits: u16) -> BF16 { BF16.from_bits(bits) }
+  fn number(self) -> F32 { @to_f32() }
+}
+
+pub fn every_value<T: Decoded>() -> List<T> { List.filled_by(1 << 16, i => T.of_bits(u16(i))) }
+
+fn is_below(a: F32, b: F32) -> Bool {
+  if a == 0.0 and b == 0.0 { 1.0 / a < 1.0 / b } else { a < b }  // 1 / -0 is minus infinity.
+}
+
+pub fn comes_before(a: F32, b: F32, order: Order) -> Bool {
+  if a.is_nan() or b.is_nan() { return not a.is_nan() }
+  match order {
+    :ascending => is_below(a, b)
+    :descending => is_below(b, a)
+  }
+}
+
+// Returns the input positions of the values, in the order that a stable sort puts them.
+pub fn sorted_positions<T: Decoded>(values: [T], order: Order) -> List<Int> {
+  numbers = values.map(value => value.number())
+  var positions = List.filled_by(values.size, i => i)
+  positions.sort_with((a, b) => comes_before(numbers[a], numbers[b], order))
+  positions
+}
+
+pub fn sorted<T: Decoded>(values: [T], order: Order) -> List<T> {
+  sorted_positions(values, order).map(at => values[at])
+}
