@@ -5,6 +5,8 @@
 
 pub module
 
+import ./buckets
+import ./counting
 import ./keys
 
 // The types that can be sorted, which are F16 and BF16.
@@ -16,3 +18,26 @@ pub type Order = keys.Order
 // Returns the key that the value is sorted by, for merging or searching sorted arrays. The value
 // with the lower key comes first. Every NaN has the key 0xffff, and no number does.
 pub inline fn key<T: Half>(value: T, order: Order = :ascending) -> u16 { keys.key(value, order) }
+
+// Sorts the values. This overwrites the first `values.size` items of `scratch`.
+pub fn sort<T: Half>(edit values: [T], edit scratch: [T], order: Order = :ascending) {
+  require scratch.size >= values.size
+  claim never allocates
+  claim never frees
+
+  counts = counting.count(values, order)
+  edit halfway = scratch[..values.size]
+  buckets.distribute(
+    values,
+    counts.low,
+    value => keys.low_byte(value, order),
+    (from, to) => { halfway[to] = values[from] },
+  )
+
+  buckets.distribute(
+    halfway,
+    counts.high,
+    value => keys.high_byte(value, order),
+    (from, to) => { values[to] = halfway[from] },
+  )
+}

@@ -1,4 +1,5 @@
 import half { BF16, F16 }
+import random
 import ./model { Decoded }
 
 fn expect_keys_in_order<T: Decoded>(order: Order) {
@@ -23,4 +24,77 @@ test "the same bits can be a NaN as a half float and a number as a bfloat16" {
   bits: u16 = each(0x7c01, 0x7f80, 0xfc01, 0xff80)
   expect key(F16.from_bits(bits)) == 0xffff
   expect key(BF16.from_bits(bits)) < 0xffff
+}
+
+// Both zeros, the smallest subnormals, and each format's infinities with their neighbors.
+const edge_bits: [u16; 18] = [
+  0x0000, 0x8000, 0x0001, 0x8001, 0x7bff, 0xfbff, 0x7c00, 0xfc00, 0x7c01, 0xfc01,
+  0x7f7f, 0xff7f, 0x7f80, 0xff80, 0x7f81, 0xff81, 0x7fff, 0xffff,
+]
+
+// Mixes of bit patterns, from those that seldom share a bucket to those that always do.
+type Mix = any_bits | edges | one_high_byte | one_low_byte | two_values | one_value
+
+fn draw_bits(mix: Mix, size: Size, seed: Int) -> List<u16> {
+  var rng = random.new(seed)
+  fixed = u16(rng.below(1 << 16))
+  List.filled_by(size, _ => match mix {
+    :any_bits => u16(rng.below(1 << 16))
+    :edges => edge_bits[rng.below(edge_bits.size)]
+    :one_high_byte => fixed ^ u16(rng.below(256))
+    :one_low_byte => fixed ^ (u16(rng.below(256)) << 8)
+    :two_values => fixed ^ (u16(rng.below(2)) * 0x0101)
+    :one_value => fixed
+  })
+}
+
+// `==` on 16-bit floats compares their bits, so these checks also see a changed NaN or zero.
+fn expect_sorts_like_model<T: Decoded>(input: [T], order: Order) {
+  var values = copy input, scratch = List.filled(input.size, T.of_bits(0x1234))
+  sort(edit values, edit scratch, order)
+  expect values == model.sorted(input, order)
+}
+
+fn expect_like_model(bits: [u16], order: Order) {
+  (halves, bfloats) = (bits.map(F16.from_bits), bits.map(BF16.from_bits))
+  expect_sorts_like_model(halves, order)
+  expect_sorts_like_model(bfloats, order)
+}
+
+fn sorted_bits(bits: [u16], order: Order) -> List<u16> {
+  var values = bits.map(F16.from_bits), scratch = List.filled(bits.size, F16.from_bits(0))
+  sort(edit values, edit scratch, order)
+  values.map(value => value.bits())
+}
+
+test "zeros are ordered by sign, and NaNs come last in their input order" {
+  // NaN, 1, +0, -NaN, -infinity, -0, a signaling NaN, infinity and -2.
+  bits: [u16; 9] = [0x7e00, 0x3c00, 0x0000, 0xfe00, 0xfc00, 0x8000, 0x7c01, 0x7c00, 0xc000]
+  expect sorted_bits(bits, :ascending)
+    == [0xfc00, 0xc000, 0x8000, 0x0000, 0x3c00, 0x7c00, 0x7e00, 0xfe00, 0x7c01]
+  expect sorted_bits(bits, :descending)
+    == [0x7c00, 0x3c00, 0x0000, 0x8000, 0xc000, 0xfc00, 0x7e00, 0xfe00, 0x7c01]
+}
+
+test "any bits agree with the model" (bits: List<u16>, order: Order) {
+  expect_like_model(bits, order)
+}
+
+type Length = Int where 0 <= it <= 1200
+
+test "any mix agrees with the model" (mix: Mix, size: Length, seed: Int, order: Order) {
+  expect_like_model(draw_bits(mix, size, seed), order)
+}
+
+test "a shuffle of every bit pattern agrees with the model" {
+  var bits = List.filled_by(1 << 16, i => u16(i)), rng = random.new(1)
+  rng.shuffle(edit bits)
+  expect_like_model(bits, each(Order.all))
+}
+
+test "sorting part of an array leaves the rest, and the spare scratch space, alone" {
+  var values = [9.0, 3.0, 2.0, 0.0].map(F16.from_f64), scratch = [F16.from_f64(7.0); 4]
+  sort(edit values[1..3], edit scratch)
+  expect values == [9.0, 2.0, 3.0, 0.0].map(F16.from_f64)
+  expect scratch[2..] == [F16.from_f64(7.0); 2]
 }

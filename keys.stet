@@ -38,3 +38,6 @@ pub inline fn key<T: Half>(value: T, order: Order) -> u16 {
 
   if (bits & ~sign_bit) > T.infinity_bits { nan_key } else { rising ^ all_if_descending }
 }
+
+pub inline fn low_byte<T: Half>(value: T, order: Order) -> u8 { u8.wrap(key(value, order)) }
+pub inline fn high_byte<T: Half>(value: T, order: Order) -> u8 { u8(key(value, order) >> 8) }

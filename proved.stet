@@ -45,3 +45,18 @@ pub proof fn nothing_is_between_the_zeros() {
   claim key(F16.from_bits(negative_zero_bits)) + 1 == key(F16.from_bits(0))
   claim key(BF16.from_bits(negative_zero_bits)) + 1 == key(BF16.from_bits(0))
 }
+
+// A generic function's claims are proved for the types that it's called with, so these call each
+// one with both formats.
+pub fn sort_both(
+  edit a: [F16],
+  edit a_scratch: [F16],
+  edit b: [BF16],
+  edit b_scratch: [BF16],
+  order: Order,
+) {
+  require a_scratch.size >= a.size, b_scratch.size >= b.size
+
+  halfsort.sort(edit a, edit a_scratch, order)
+  halfsort.sort(edit b, edit b_scratch, order)
+}
