@@ -41,3 +41,41 @@ pub fn sort<T: Half>(edit values: [T], edit scratch: [T], order: Order = :ascend
     (from, to) => { values[to] = halfway[from] },
   )
 }
+
+// Sorts the values, and moves each of `indexes` along with the value at the same position. They
+// can be of any plain type, such as u32 or Int, and needn't start in any order. This overwrites the
+// first `values.size` items of both scratch buffers.
+pub fn sort_with_indexes<T: Half, I: Plain>(
+  edit values: [T],
+  edit indexes: [I],
+  edit scratch: [T],
+  edit index_scratch: [I],
+  order: Order = :ascending,
+) {
+  require indexes.size == values.size
+  require scratch.size >= values.size, index_scratch.size >= values.size
+  claim never allocates
+  claim never frees
+
+  counts = counting.count(values, order)
+  edit halfway = scratch[..values.size]
+  buckets.distribute(
+    values,
+    counts.low,
+    value => keys.low_byte(value, order),
+    (from, to) => {
+      halfway[to] = values[from]
+      index_scratch[to] = indexes[from]
+    },
+  )
+
+  buckets.distribute(
+    halfway,
+    counts.high,
+    value => keys.high_byte(value, order),
+    (from, to) => {
+      values[to] = halfway[from]
+      indexes[to] = index_scratch[from]
+    },
+  )
+}

@@ -1,5 +1,7 @@
 import half { BF16, F16 }
 import random
+import sim
+import tasks
 import ./model { Decoded }
 
 fn expect_keys_in_order<T: Decoded>(order: Order) {
@@ -50,9 +52,19 @@ fn draw_bits(mix: Mix, size: Size, seed: Int) -> List<u16> {
 
 // `==` on 16-bit floats compares their bits, so these checks also see a changed NaN or zero.
 fn expect_sorts_like_model<T: Decoded>(input: [T], order: Order) {
+  positions = model.sorted_positions(input, order)
+  sorted = positions.map(at => input[at])
+
   var values = copy input, scratch = List.filled(input.size, T.of_bits(0x1234))
   sort(edit values, edit scratch, order)
-  expect values == model.sorted(input, order)
+  expect values == sorted
+
+  // These indexes fall, so that breaking ties by index instead of by position would show.
+  var carrying = copy input, indexes = List.filled_by(input.size, at => -at)
+  var index_scratch = List.filled(input.size + 3, 77)
+  sort_with_indexes(edit carrying, edit indexes, edit scratch, edit index_scratch, order)
+  expect carrying == sorted and indexes == positions.map(at => -at)
+  expect index_scratch[input.size..] == [77, 77, 77]
 }
 
 fn expect_like_model(bits: [u16], order: Order) {
@@ -97,4 +109,44 @@ test "sorting part of an array leaves the rest, and the spare scratch space, alo
   sort(edit values[1..3], edit scratch)
   expect values == [9.0, 2.0, 3.0, 0.0].map(F16.from_f64)
   expect scratch[2..] == [F16.from_f64(7.0); 2]
+}
+
+test "sorting by one column and then another keeps the first order among ties" {
+  ages = [40.0, 20.0, 30.0, 10.0].map(BF16.from_f64)
+  scores = [1.0, 2.0, 1.0, 2.0].map(BF16.from_f64)
+  var rows: [u32; 4] = [0, 1, 2, 3], row_scratch = [u32(0); 4]
+  var column = copy ages, scratch = copy ages
+  sort_with_indexes(edit column, edit rows, edit scratch, edit row_scratch)
+  column = rows.map(row => scores[row])
+  sort_with_indexes(edit column, edit rows, edit scratch, edit row_scratch, :descending)
+  expect rows == [3, 1, 2, 0]
+}
+
+fn zeros(size: Size) -> List<F16> { List.filled(size, F16.from_bits(0)) }
+
+fn try_sort(size: Size, scratch_size: Size) {
+  var values = zeros(size), scratch = zeros(scratch_size)
+  sort(edit values, edit scratch)
+}
+
+fn try_sort_with_indexes(
+  size: Size,
+  index_count: Size,
+  scratch_size: Size,
+  index_scratch_size: Size,
+) {
+  var values = zeros(size), indexes = List.filled(index_count, 0)
+  var scratch = zeros(scratch_size), index_scratch = List.filled(index_scratch_size, 0)
+  sort_with_indexes(edit values, edit indexes, edit scratch, edit index_scratch)
+}
+
+test "a short scratch buffer panics" {
+  sim.allow_panics(1)
+  expect tasks.isolated(() => try_sort(3, 2)) fails tasks.StopReport { .. }
+}
+
+test "too few or too many indexes panic, and so does either short scratch buffer" {
+  (a, b, c) = each((2, 3, 3), (4, 3, 4), (3, 2, 3), (3, 3, 2))
+  sim.allow_panics(1)
+  expect tasks.isolated(() => try_sort_with_indexes(3, a, b, c)) fails tasks.StopReport { .. }
 }

@@ -1,7 +1,7 @@
 // The package's laws, stated for its public functions and for both formats.
 
 import half { BF16, F16 }
-import ./halfsort { Order, key }
+import ./halfsort { Half, Order, key }
 
 const negative_zero_bits: u16 = 0x8000
 
@@ -46,17 +46,20 @@ pub proof fn nothing_is_between_the_zeros() {
   claim key(BF16.from_bits(negative_zero_bits)) + 1 == key(BF16.from_bits(0))
 }
 
-// A generic function's claims are proved for the types that it's called with, so these call each
-// one with both formats.
-pub fn sort_both(
-  edit a: [F16],
-  edit a_scratch: [F16],
-  edit b: [BF16],
-  edit b_scratch: [BF16],
-  order: Order,
-) {
-  require a_scratch.size >= a.size, b_scratch.size >= b.size
+// A generic function's claims are proved for the types that it's called with, so this calls each
+// one with both formats, and with the usual types of index.
+pub fn call_with_each_type(a: [F16], b: [BF16], order: Order) {
+  call_each_function(a, order)
+  call_each_function(b, order)
+}
 
-  halfsort.sort(edit a, edit a_scratch, order)
-  halfsort.sort(edit b, edit b_scratch, order)
+fn call_each_function<T: Half>(input: [T], order: Order) {
+  var values = copy input, scratch = copy input
+  halfsort.sort(edit values, edit scratch, order)
+
+  var narrow = List.filled(input.size, u32(0)), narrow_scratch = List.filled(input.size, u32(0))
+  halfsort.sort_with_indexes(edit values, edit narrow, edit scratch, edit narrow_scratch, order)
+
+  var wide = List.filled(input.size, 0), wide_scratch = List.filled(input.size, 0)
+  halfsort.sort_with_indexes(edit values, edit wide, edit scratch, edit wide_scratch, order)
 }
