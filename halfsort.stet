@@ -8,9 +8,13 @@ pub module
 import ./buckets
 import ./counting
 import ./keys
+import ./rank_types
 
 // The types that can be sorted, which are F16 and BF16.
 pub trait Half = keys.Half
+
+// The types that ranks can be written as, which are u32 and Int.
+pub trait Rank = rank_types.Rank
 
 // Either :ascending or :descending.
 pub type Order = keys.Order
@@ -78,4 +82,49 @@ pub fn sort_with_indexes<T: Half, I: Plain>(
       indexes[to] = index_scratch[from]
     },
   )
+}
+
+// Sets `ranks[i]` to the position, from 0, that `sort` would move `values[i]` to. So values that
+// tie get consecutive ranks. This overwrites the first `values.size` items of `scratch`.
+pub fn rank<T: Half, R: Rank>(
+  values: [T],
+  edit ranks: [R],
+  edit scratch: [R],
+  order: Order = :ascending,
+) {
+  require ranks.size == values.size, scratch.size >= values.size
+  require values.size - 1 <= R.max_rank
+  claim never allocates
+  claim never frees
+
+  // The sort's first pass. It keeps the values' bits in `ranks`, which isn't needed yet.
+  counts = counting.count(values, order)
+  buckets.distribute(
+    values,
+    counts.low,
+    value => keys.low_byte(value, order),
+    (from, to) => { ranks[to] = R.from_int(values[from].bit_pattern()) },
+  )
+
+  // The second pass only notes where each value would go.
+  buckets.distribute(
+    ranks,
+    counts.high,
+    bits => keys.high_byte(stored_value<T, R>(bits), order),
+    (from, to) => { scratch[from] = R.from_int(to) },
+  )
+
+  // Repeating the first pass leads from each value to its note. That reads 256 runs in order, where
+  // carrying indexes would have had to write all over `ranks`, and miss the cache.
+  buckets.distribute(
+    values,
+    counts.low,
+    value => keys.low_byte(value, order),
+    (from, to) => { ranks[from] = scratch[to] },
+  )
+}
+
+// The wrap drops nothing, since `bits` was stored from a u16. A guard would be slow in vector code.
+inline fn stored_value<T: Half, R: Rank>(bits: R) -> T {
+  T.from_bit_pattern(u16.wrap(bits.as_int()))
 }

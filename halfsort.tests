@@ -67,10 +67,25 @@ fn expect_sorts_like_model<T: Decoded>(input: [T], order: Order) {
   expect index_scratch[input.size..] == [77, 77, 77]
 }
 
+fn expect_ranks_like_model<T: Decoded>(values: [T], order: Order) {
+  var expected = List.filled(values.size, 0)
+  for place, at in model.sorted_positions(values, order) { expected[at] = place }
+
+  var narrow = List.filled(values.size, u32(77)), narrow_scratch = copy narrow
+  rank(values, edit narrow, edit narrow_scratch, order)
+  expect narrow.map(Int) == expected
+
+  var wide = List.filled(values.size, -1), wide_scratch = List.filled(values.size + 3, -1)
+  rank(values, edit wide, edit wide_scratch, order)
+  expect wide == expected and wide_scratch[values.size..] == [-1, -1, -1]
+}
+
 fn expect_like_model(bits: [u16], order: Order) {
   (halves, bfloats) = (bits.map(F16.from_bits), bits.map(BF16.from_bits))
   expect_sorts_like_model(halves, order)
   expect_sorts_like_model(bfloats, order)
+  expect_ranks_like_model(halves, order)
+  expect_ranks_like_model(bfloats, order)
 }
 
 fn sorted_bits(bits: [u16], order: Order) -> List<u16> {
@@ -122,6 +137,15 @@ test "sorting by one column and then another keeps the first order among ties" {
   expect rows == [3, 1, 2, 0]
 }
 
+test "values that tie get consecutive ranks, in their input order" {
+  values = [5.0, 0.0 / 0.0, 2.0, 5.0, 9.0].map(F16.from_f64)
+  var ranks = [0; 5], scratch = [0; 5]
+  rank(values, edit ranks, edit scratch)
+  expect ranks == [1, 4, 0, 2, 3]
+  rank(values, edit ranks, edit scratch, :descending)
+  expect ranks == [1, 4, 3, 2, 0]
+}
+
 fn zeros(size: Size) -> List<F16> { List.filled(size, F16.from_bits(0)) }
 
 fn try_sort(size: Size, scratch_size: Size) {
@@ -149,4 +173,15 @@ test "too few or too many indexes panic, and so does either short scratch buffer
   (a, b, c) = each((2, 3, 3), (4, 3, 4), (3, 2, 3), (3, 3, 2))
   sim.allow_panics(1)
   expect tasks.isolated(() => try_sort_with_indexes(3, a, b, c)) fails tasks.StopReport { .. }
+}
+
+fn try_rank(size: Size, rank_count: Size, scratch_size: Size) {
+  var ranks = List.filled(rank_count, 0), scratch = List.filled(scratch_size, 0)
+  rank(zeros(size), edit ranks, edit scratch)
+}
+
+test "too few or too many ranks panic, and so does a short scratch buffer" {
+  (rank_count, scratch_size) = each((2, 3), (4, 4), (3, 2))
+  sim.allow_panics(1)
+  expect tasks.isolated(() => try_rank(3, rank_count, scratch_size)) fails tasks.StopReport { .. }
 }

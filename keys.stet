@@ -10,16 +10,19 @@ pub trait Half: Plain {
   // The bits of positive infinity. Any larger magnitude is a NaN.
   const infinity_bits: u16
   bit_pattern(self) -> u16 uses nothing
+  from_bit_pattern(bits: u16) -> Self uses nothing
 }
 
 pub F16 is Half {
   infinity_bits = 0x7c00
   fn bit_pattern(self) -> u16 { @bits() }
+  fn from_bit_pattern(bits: u16) -> F16 { F16.from_bits(bits) }
 }
 
 pub BF16 is Half {
   infinity_bits = 0x7f80
   fn bit_pattern(self) -> u16 { @bits() }
+  fn from_bit_pattern(bits: u16) -> BF16 { BF16.from_bits(bits) }
 }
 
 // All NaNs share the highest key, so a stable sort leaves them in their input order.

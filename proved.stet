@@ -59,7 +59,9 @@ fn call_each_function<T: Half>(input: [T], order: Order) {
 
   var narrow = List.filled(input.size, u32(0)), narrow_scratch = List.filled(input.size, u32(0))
   halfsort.sort_with_indexes(edit values, edit narrow, edit scratch, edit narrow_scratch, order)
+  halfsort.rank(input, edit narrow, edit narrow_scratch, order)
 
   var wide = List.filled(input.size, 0), wide_scratch = List.filled(input.size, 0)
   halfsort.sort_with_indexes(edit values, edit wide, edit scratch, edit wide_scratch, order)
+  halfsort.rank(input, edit wide, edit wide_scratch, order)
 }
