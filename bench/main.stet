@@ -1,0 +1,73 @@
+// Times the package against the standard sort by decoded value. It takes the array sizes as
+// arguments, and prints the best time of several runs, in nanoseconds for each value.
+
+import half { BF16, F16 }
+import halfsort { Half }
+import random
+
+// Activations and scores crowd into a few buckets of the high byte, and a ramp fills every bucket
+// at the same pace, which is hard on the cache.
+type Shape = any_bits | activations | scores | constant | ramp
+
+fn draw<T: Half>(shape: Shape, size: Size, from_number: fn(F64) -> T) -> List<T> {
+  var rng = random.new(1)
+  List.filled_by(size, i => match shape {
+    :any_bits => T.from_bit_pattern(u16(rng.below(1 << 16)))
+    :activations => from_number(rng.float() + rng.float() + rng.float() - 1.5)
+    :scores => from_number(rng.float())
+    :constant => from_number(1.0)
+    :ramp => T.from_bit_pattern(u16.wrap(i))
+  })
+}
+
+// Gives `work` a fresh copy of the input each time, which isn't part of the time.
+fn time<T: Half>(input: [T], work: fn(edit [T])) -> Text {
+  var values = copy input, best = F64.infinity()
+  for _ in 0..(2_000_000 / input.size).clamp(2, 200) {
+    values[..].copy_from(input)
+    start = Clock.monotonic()
+    work(edit values)
+    best = min(best, (Clock.monotonic() - start).float_seconds())
+  }
+
+  (best * 1e9 / F64(input.size)).to_fixed(2).pad_start(10)
+}
+
+fn time_each_call<T: Half>(input: [T], to_number: fn(T) -> F32) -> Text {
+  var scratch = copy input
+  var indexes = List.filled(input.size, u32(0)), index_scratch = List.filled(input.size, u32(0))
+  [
+    time(input, (edit values) => halfsort.sort(edit values, edit scratch)),
+    time(
+      input,
+      (edit values) => halfsort.sort_with_indexes(
+        edit values,
+        edit indexes,
+        edit scratch,
+        edit index_scratch,
+      ),
+    ),
+    time(input, (edit values) => halfsort.rank(values, edit indexes, edit index_scratch)),
+    time(input, (edit values) => values.sort_by(to_number)),
+  ].join("")
+}
+
+fn main() -> u8 {
+  for argument in Env.args() {
+    size = argument.to_int() else 0
+    if not (1 <= size <= 1 << 32) {
+      Log.line("each argument must be an array size, from 1 to 2^32")
+      return 2
+    }
+
+    Console.print("{size.with_commas().pad_end(17)}      sort   indexes      rank   sort_by")
+    for shape in Shape.all {
+      halves = time_each_call(draw(shape, size, F16.from_f64), value => value.to_f32())
+      Console.print("F16  {shape.name.pad_end(12)}{halves}")
+      bfloats = time_each_call(draw(shape, size, BF16.from_f64), value => value.to_f32())
+      Console.print("BF16 {shape.name.pad_end(12)}{bfloats}")
+    }
+  }
+
+  0
+}
