@@ -113,6 +113,11 @@ test "any mix agrees with the model" (mix: Mix, size: Length, seed: Int, order: 
   expect_like_model(draw_bits(mix, size, seed), order)
 }
 
+test "sizes on either side of a whole number of blocks agree with the model" {
+  size = each(0, 1, 2, 3, 255, 256, 257, 511, 512, 513)
+  expect_like_model(draw_bits(each(Mix.all), size, size), each(Order.all))
+}
+
 test "a shuffle of every bit pattern agrees with the model" {
   var bits = List.filled_by(1 << 16, i => u16(i)), rng = random.new(1)
   rng.shuffle(edit bits)
