@@ -1,6 +1,9 @@
 // One stable pass of a radix sort, by a byte-wide digit.
 
-import ./counting { Counts }
+import ./counting { Counts, block_size }
+
+// In items. That's one cache line of 16-bit floats.
+pub const prefetch_distance = 32
 
 // Calls `put(from, to)` for each item in turn, where `from` is its position now, and `to` is its
 // position once the items are stably sorted by digit. `counts` has how many items have each digit.
@@ -10,12 +13,48 @@ pub inline fn distribute<T: Plain>(
   digit_of: fn(T) -> u8,
   put: fn(Int, Int),
 ) {
-  var next = bucket_starts(counts)
-  for from, item in items {
-    digit = digit_of(item)
+  var next = bucket_starts(counts), digits = [u8(0); block_size], at: Size = 0
+  while at + block_size <= items.size {
+    for k in 0..block_size { digits[k] = digit_of(items[at + k]) }
+    for group in 0..block_size / 4 {
+      k = 4 * group
+      (a, b, c, d) = take_four(edit next, digits[k], digits[k + 1], digits[k + 2], digits[k + 3])
+      put(at + k, a)
+      put(at + k + 1, b)
+      put(at + k + 2, c)
+      put(at + k + 3, d)
+    }
+
+    at += block_size
+  }
+
+  for from in at..items.size {
+    digit = digit_of(items[from])
     put(from, next[digit])
     next[digit] += 1
   }
+}
+
+// Writes an item to its bucket. The processor can't follow 256 runs of writes by itself, so this
+// also asks for the memory that the bucket will need next.
+pub inline fn store<T: Plain>(edit out: [T], to: Int, item: T) {
+  out[to] = item
+  out.prefetch(to + prefetch_distance)
+}
+
+// Takes the next free position for each of four digits. Real data crowds into a few buckets, where
+// one at a time would keep reading a position that was just written, and that stalls the processor.
+// So this reads all four first, and makes up for the digits that repeat.
+inline fn take_four(edit next: Counts, a: u8, b: u8, c: u8, d: u8) -> (Int, Int, Int, Int) {
+  first = next[a]
+  second = next[b] + Int(a == b)
+  third = next[c] + Int(a == c) + Int(b == c)
+  fourth = next[d] + Int(a == d) + Int(b == d) + Int(c == d)
+  next[a] = first + 1
+  next[b] = second + 1
+  next[c] = third + 1
+  next[d] = fourth + 1
+  (first, second, third, fourth)
 }
 
 fn bucket_starts(counts: Counts) -> Counts {

@@ -24,7 +24,7 @@ pub type Order = keys.Order
 pub inline fn key<T: Half>(value: T, order: Order = :ascending) -> u16 { keys.key(value, order) }
 
 // Sorts the values. This overwrites the first `values.size` items of `scratch`.
-pub fn sort<T: Half>(edit values: [T], edit scratch: [T], order: Order = :ascending) {
+pub simd fn sort<T: Half>(edit values: [T], edit scratch: [T], order: Order = :ascending) {
   require scratch.size >= values.size
   claim never allocates
   claim never frees
@@ -35,21 +35,21 @@ pub fn sort<T: Half>(edit values: [T], edit scratch: [T], order: Order = :ascend
     values,
     counts.low,
     value => keys.low_byte(value, order),
-    (from, to) => { halfway[to] = values[from] },
+    (from, to) => buckets.store(edit halfway, to, values[from]),
   )
 
   buckets.distribute(
     halfway,
     counts.high,
     value => keys.high_byte(value, order),
-    (from, to) => { values[to] = halfway[from] },
+    (from, to) => buckets.store(edit values, to, halfway[from]),
   )
 }
 
 // Sorts the values, and moves each of `indexes` along with the value at the same position. They
 // can be of any plain type, such as u32 or Int, and needn't start in any order. This overwrites the
 // first `values.size` items of both scratch buffers.
-pub fn sort_with_indexes<T: Half, I: Plain>(
+pub simd fn sort_with_indexes<T: Half, I: Plain>(
   edit values: [T],
   edit indexes: [I],
   edit scratch: [T],
@@ -68,8 +68,8 @@ pub fn sort_with_indexes<T: Half, I: Plain>(
     counts.low,
     value => keys.low_byte(value, order),
     (from, to) => {
-      halfway[to] = values[from]
-      index_scratch[to] = indexes[from]
+      buckets.store(edit halfway, to, values[from])
+      buckets.store(edit index_scratch, to, indexes[from])
     },
   )
 
@@ -78,15 +78,15 @@ pub fn sort_with_indexes<T: Half, I: Plain>(
     counts.high,
     value => keys.high_byte(value, order),
     (from, to) => {
-      values[to] = halfway[from]
-      indexes[to] = index_scratch[from]
+      buckets.store(edit values, to, halfway[from])
+      buckets.store(edit indexes, to, index_scratch[from])
     },
   )
 }
 
 // Sets `ranks[i]` to the position, from 0, that `sort` would move `values[i]` to. So values that
 // tie get consecutive ranks. This overwrites the first `values.size` items of `scratch`.
-pub fn rank<T: Half, R: Rank>(
+pub simd fn rank<T: Half, R: Rank>(
   values: [T],
   edit ranks: [R],
   edit scratch: [R],
@@ -103,7 +103,7 @@ pub fn rank<T: Half, R: Rank>(
     values,
     counts.low,
     value => keys.low_byte(value, order),
-    (from, to) => { ranks[to] = R.from_int(values[from].bit_pattern()) },
+    (from, to) => buckets.store(edit ranks, to, R.from_int(values[from].bit_pattern())),
   )
 
   // The second pass only notes where each value would go.
@@ -120,7 +120,10 @@ pub fn rank<T: Half, R: Rank>(
     values,
     counts.low,
     value => keys.low_byte(value, order),
-    (from, to) => { ranks[from] = scratch[to] },
+    (from, to) => {
+      ranks[from] = scratch[to]
+      scratch.prefetch(to + buckets.prefetch_distance)
+    },
   )
 }
 
