@@ -24,13 +24,37 @@ fn plain_count<T: Half>(values: [T], order: Order) -> Histogram {
 // Counts a pair at a time. Each of the two has its own tables, so that in a run of similar values
 // one increment doesn't have to wait for the one before it.
 pub simd fn count<T: Half>(values: [T], order: Order) -> Histogram {
-  tested claim same as plain_count
+  claim same as plain_count
 
   var low = [0; 256], high = [0; 256], second_low = [0; 256], second_high = [0; 256]
   var block = [u16(0); block_size], at: Size = 0
   while at + block_size <= values.size {
+    invariant every d in 0..256 {
+      low[d] + second_low[d] == plain_count<T>.after(at).low[d]
+        and 0 <= low[d]
+        and 0 <= second_low[d]
+    }
+
+    invariant every d in 0..256 {
+      high[d] + second_high[d] == plain_count<T>.after(at).high[d]
+        and 0 <= high[d]
+        and 0 <= second_high[d]
+    }
+
     for k in 0..block_size { block[k] = keys.key(values[at + k], order) }
     for pair in 0..block_size / 2 {
+      invariant every d in 0..256 {
+        low[d] + second_low[d] == plain_count<T>.after(at + 2 * pair).low[d]
+          and 0 <= low[d]
+          and 0 <= second_low[d]
+      }
+
+      invariant every d in 0..256 {
+        high[d] + second_high[d] == plain_count<T>.after(at + 2 * pair).high[d]
+          and 0 <= high[d]
+          and 0 <= second_high[d]
+      }
+
       (first, second) = (block[2 * pair], block[2 * pair + 1])
       low[first & 0xff] += 1
       high[first >> 8] += 1
@@ -42,6 +66,18 @@ pub simd fn count<T: Half>(values: [T], order: Order) -> Histogram {
   }
 
   for i in at..values.size {
+    invariant every d in 0..256 {
+      low[d] + second_low[d] == plain_count<T>.after(i).low[d]
+        and 0 <= low[d]
+        and 0 <= second_low[d]
+    }
+
+    invariant every d in 0..256 {
+      high[d] + second_high[d] == plain_count<T>.after(i).high[d]
+        and 0 <= high[d]
+        and 0 <= second_high[d]
+    }
+
     low[keys.low_byte(values[i], order)] += 1
     high[keys.high_byte(values[i], order)] += 1
   }
