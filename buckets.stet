@@ -1,6 +1,9 @@
 // One stable pass of a radix sort, by a byte-wide digit.
 
-import ./counting { Counts, block_size }
+part proofs/buckets
+
+import ./counting { Counts, are_counts_of, block_size }
+import ./stable { count_below, place }
 
 // In items. That's one cache line of 16-bit floats.
 pub const prefetch_distance = 32
@@ -13,12 +16,25 @@ pub inline fn distribute<T: Plain>(
   digit_of: fn(T) -> u8,
   put: fn(Int, Int),
 ) {
+  proved require are_counts_of(counts, digits_of(items, digit_of))
+
   var next = bucket_starts(counts), digits = [u8(0); block_size], at: Size = 0
+  proof starts_are_ready(counts, next, digits_of(items, digit_of))
   while at + block_size <= items.size {
+    invariant is_ready_for(next, digits_of(items, digit_of), at)
+
     for k in 0..block_size { digits[k] = digit_of(items[at + k]) }
     for group in 0..block_size / 4 {
+      invariant is_ready_for(next, digits_of(items, digit_of), at + 4 * group)
+
       k = 4 * group
+      proof four_steps(next, digits_of(items, digit_of), at + k)
       (a, b, c, d) = take_four(edit next, digits[k], digits[k + 1], digits[k + 2], digits[k + 3])
+      prove every i in k..k + 4 { digits[i] == digits_of(items, digit_of)[at + i] }
+      prove a == place(digits_of(items, digit_of), at + k)
+        and b == place(digits_of(items, digit_of), at + k + 1)
+        and c == place(digits_of(items, digit_of), at + k + 2)
+        and d == place(digits_of(items, digit_of), at + k + 3)
       put(at + k, a)
       put(at + k + 1, b)
       put(at + k + 2, c)
@@ -29,7 +45,10 @@ pub inline fn distribute<T: Plain>(
   }
 
   for from in at..items.size {
+    invariant is_ready_for(next, digits_of(items, digit_of), from)
+
     digit = digit_of(items[from])
+    proof one_step(next, digits_of(items, digit_of), from)
     put(from, next[digit])
     next[digit] += 1
   }
@@ -46,6 +65,15 @@ pub inline fn store<T: Plain>(edit out: [T], to: Int, item: T) {
 // one at a time would keep reading a position that was just written, and that stalls the processor.
 // So this reads all four first, and makes up for the digits that repeat.
 inline fn take_four(edit next: Counts, a: u8, b: u8, c: u8, d: u8) -> (Int, Int, Int, Int) {
+  spec one = taken(old next, a)
+  spec two = taken(one, b)
+  spec three = taken(two, c)
+  claim result.0 == (old next)[a]
+    and result.1 == one[b]
+    and result.2 == two[c]
+    and result.3 == three[d]
+  claim next == taken(three, d)
+
   first = next[a]
   second = next[b] + Int(a == b)
   third = next[c] + Int(a == c) + Int(b == c)
@@ -58,7 +86,13 @@ inline fn take_four(edit next: Counts, a: u8, b: u8, c: u8, d: u8) -> (Int, Int,
 }
 
 fn bucket_starts(counts: Counts) -> Counts {
+  claim result[0] == 0 and every d in 1..256 { result[d] == result[d - 1] + counts[d - 1] }
+
   var starts = [0; 256]
   for digit in 1..256 { starts[digit] = starts[digit - 1] + counts[digit - 1] }
   starts
+}
+
+spec fn digits_of<T: Exact>(items: [T], digit_of: fn(T) -> u8) -> [Int] {
+  items.map(item => Int(digit_of(item)))
 }

@@ -5,10 +5,11 @@
 
 pub module
 
-import ./buckets
 import ./counting
 import ./keys
+import ./passes
 import ./rank_types
+import ./stable { is_moved }
 
 // The types that can be sorted, which are F16 and BF16.
 pub trait Half = keys.Half
@@ -23,27 +24,23 @@ pub type Order = keys.Order
 // with the lower key comes first. Every NaN has the key 0xffff, and no number does.
 pub inline fn key<T: Half>(value: T, order: Order = :ascending) -> u16 { keys.key(value, order) }
 
+// For claims: the position that a stable sort by `key` gives each of the values.
+pub spec fn sorted_places<T: Half>(values: [T], order: Order) -> [Int] {
+  stable.places(keys.keys_of(values, order))
+}
+
 // Sorts the values. This overwrites the first `values.size` items of `scratch`.
 pub simd fn sort<T: Half>(edit values: [T], edit scratch: [T], order: Order = :ascending) {
   require scratch.size >= values.size
+  claim is_moved(old values, values, sorted_places(old values, order))
   claim never allocates
   claim never frees
 
   counts = counting.count(values, order)
   edit halfway = scratch[..values.size]
-  buckets.distribute(
-    values,
-    counts.low,
-    value => keys.low_byte(value, order),
-    (from, to) => buckets.store(edit halfway, to, values[from]),
-  )
-
-  buckets.distribute(
-    halfway,
-    counts.high,
-    value => keys.high_byte(value, order),
-    (from, to) => buckets.store(edit values, to, halfway[from]),
-  )
+  passes.move(values, edit halfway, counts.low, :low, order)
+  proof passes.after_first_pass(values, halfway, counts.high, order)
+  passes.move(halfway, edit values, counts.high, :high, order)
 }
 
 // Sorts the values, and moves each of `indexes` along with the value at the same position. They
@@ -58,30 +55,17 @@ pub simd fn sort_with_indexes<T: Half, I: Plain>(
 ) {
   require indexes.size == values.size
   require scratch.size >= values.size, index_scratch.size >= values.size
+  claim is_moved(old values, values, sorted_places(old values, order))
+  claim is_moved(old indexes, indexes, sorted_places(old values, order))
   claim never allocates
   claim never frees
 
   counts = counting.count(values, order)
   edit halfway = scratch[..values.size]
-  buckets.distribute(
-    values,
-    counts.low,
-    value => keys.low_byte(value, order),
-    (from, to) => {
-      buckets.store(edit halfway, to, values[from])
-      buckets.store(edit index_scratch, to, indexes[from])
-    },
-  )
-
-  buckets.distribute(
-    halfway,
-    counts.high,
-    value => keys.high_byte(value, order),
-    (from, to) => {
-      buckets.store(edit values, to, halfway[from])
-      buckets.store(edit indexes, to, index_scratch[from])
-    },
-  )
+  edit carried = index_scratch[..values.size]
+  passes.move_with_indexes(values, indexes, edit halfway, edit carried, counts.low, :low, order)
+  proof passes.after_first_pass(values, halfway, counts.high, order)
+  passes.move_with_indexes(halfway, carried, edit values, edit indexes, counts.high, :high, order)
 }
 
 // Sets `ranks[i]` to the position, from 0, that `sort` would move `values[i]` to. So values that
@@ -94,40 +78,14 @@ pub simd fn rank<T: Half, R: Rank>(
 ) {
   require ranks.size == values.size, scratch.size >= values.size
   require values.size - 1 <= R.max_rank
+  claim every i in 0..values.size { ranks[i].as_int() == sorted_places(values, order)[i] }
   claim never allocates
   claim never frees
 
-  // The sort's first pass. It keeps the values' bits in `ranks`, which isn't needed yet.
   counts = counting.count(values, order)
-  buckets.distribute(
-    values,
-    counts.low,
-    value => keys.low_byte(value, order),
-    (from, to) => buckets.store(edit ranks, to, R.from_int(values[from].bit_pattern())),
-  )
-
-  // The second pass only notes where each value would go.
-  buckets.distribute(
-    ranks,
-    counts.high,
-    bits => keys.high_byte(stored_value<T, R>(bits), order),
-    (from, to) => { scratch[from] = R.from_int(to) },
-  )
-
-  // Repeating the first pass leads from each value to its note. That reads 256 runs in order, where
-  // carrying indexes would have had to write all over `ranks`, and miss the cache.
-  buckets.distribute(
-    values,
-    counts.low,
-    value => keys.low_byte(value, order),
-    (from, to) => {
-      ranks[from] = scratch[to]
-      scratch.prefetch(to + buckets.prefetch_distance)
-    },
-  )
-}
-
-// The wrap drops nothing, since `bits` was stored from a u16. A guard would be slow in vector code.
-inline fn stored_value<T: Half, R: Rank>(bits: R) -> T {
-  T.from_bit_pattern(u16.wrap(bits.as_int()))
+  edit notes = scratch[..values.size]
+  passes.move_bits(values, edit ranks, counts.low, order)
+  proof passes.after_first_pass(values, passes.stored_values<T, R>(ranks), counts.high, order)
+  passes.note_places<T, R>(ranks, edit notes, counts.high, order)
+  passes.fetch_notes(values, notes, edit ranks, counts.low, order)
 }

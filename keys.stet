@@ -42,5 +42,20 @@ pub inline fn key<T: Half>(value: T, order: Order) -> u16 {
   if (bits & ~sign_bit) > T.infinity_bits { nan_key } else { rising ^ all_if_descending }
 }
 
-pub inline fn low_byte<T: Half>(value: T, order: Order) -> u8 { u8.wrap(key(value, order)) }
-pub inline fn high_byte<T: Half>(value: T, order: Order) -> u8 { u8(key(value, order) >> 8) }
+// Which byte of the key a pass sorts by.
+pub type Byte = low | high
+
+pub inline fn digit<T: Half>(value: T, byte: Byte, order: Order) -> u8 {
+  match byte {
+    :low => u8.wrap(key(value, order))
+    :high => u8(key(value, order) >> 8)
+  }
+}
+
+pub spec fn keys_of<T: Half>(values: [T], order: Order) -> [Int] {
+  values.map(value => Int(key(value, order)))
+}
+
+pub spec fn digits_of<T: Half>(values: [T], byte: Byte, order: Order) -> [Int] {
+  values.map(value => Int(digit(value, byte, order)))
+}

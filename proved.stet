@@ -1,6 +1,7 @@
 // The package's laws, stated for its public functions and for both formats.
 
 import half { BF16, F16 }
+import ./counting
 import ./halfsort { Half, Order, key }
 
 const negative_zero_bits: u16 = 0x8000
@@ -54,6 +55,9 @@ pub fn call_with_each_type(a: [F16], b: [BF16], order: Order) {
 }
 
 fn call_each_function<T: Half>(input: [T], order: Order) {
+  // The sorts' proofs rest on this one's claims, which are only proved if something calls it.
+  _ = counting.plain_count(input, order)
+
   var values = copy input, scratch = copy input
   halfsort.sort(edit values, edit scratch, order)
 

@@ -1,0 +1,137 @@
+// Why a stable sort's places are a permutation, and why two passes by byte amount to one by key.
+
+part of stable
+
+pub proof fn next_bucket(keys: [Int], key: Int) {
+  claim count_below(keys, key + 1) == count_below(keys, key) + keys.count_of(key)
+}
+
+proof fn count_below_grows(keys: [Int], a: Int, b: Int) {
+  require a <= b
+  claim count_below(keys, a) <= count_below(keys, b)
+}
+
+proof fn place_is_in_its_bucket(keys: [Int], at: Int) {
+  require 0 <= at < keys.size
+  claim count_below(keys, keys[at]) <= place(keys, at) < count_below(keys, keys[at] + 1)
+
+  next_bucket(keys, keys[at])
+  prove keys == keys[..at] + [keys[at]] + keys[at + 1..]
+}
+
+proof fn earlier_has_lower_place(keys: [Int], i: Int, j: Int) {
+  require 0 <= i < keys.size, 0 <= j < keys.size, goes_before(keys, i, j)
+  claim place(keys, i) < place(keys, j)
+
+  if keys[i] < keys[j] {
+    place_is_in_its_bucket(keys, i)
+    place_is_in_its_bucket(keys, j)
+    count_below_grows(keys, keys[i] + 1, keys[j])
+  } else {
+    prove keys[..j] == keys[..i] + [keys[i]] + keys[i + 1..j]
+  }
+}
+
+pub proof fn places_are_stable_order(keys: [Int]) {
+  claim is_stable_order(keys, places(keys))
+
+  prove every i in 0..keys.size { 0 <= place(keys, i) < keys.size } by {
+    place_is_in_its_bucket(keys, i)
+  }
+
+  prove every i in 0..keys.size {
+    every j in 0..keys.size {
+      if goes_before(keys, i, j) { place(keys, i) < place(keys, j) }
+    }
+  } by {
+    earlier_has_lower_place(keys, i, j)
+  }
+}
+
+pub proof fn every_position_is_filled(keys: [Int], positions: [Int]) {
+  require is_stable_order(keys, positions)
+  claim every p in 0..keys.size { positions.has(p) }
+
+  pigeonhole_in_range(positions, p => p, 0, keys.size)
+}
+
+// By induction on the position: whichever item `a` puts just before this one, `b` puts before it
+// too.
+proof fn not_above(keys: [Int], a: [Int], b: [Int], i: Int) {
+  require is_stable_order(keys, a), is_stable_order(keys, b), 0 <= i < keys.size
+  decreases a[i]
+  claim a[i] <= b[i]
+
+  if a[i] > 0 {
+    every_position_is_filled(keys, a)
+    prove a.has(a[i] - 1)
+    if a.find(a[i] - 1) is some(previous) {
+      prove goes_before(keys, previous, i)
+      not_above(keys, a, b, previous)
+    }
+  }
+}
+
+pub proof fn stable_order_is_unique(keys: [Int], positions: [Int]) {
+  require is_stable_order(keys, positions)
+  claim positions == places(keys)
+
+  places_are_stable_order(keys)
+  prove every i in 0..keys.size { positions[i] == places(keys)[i] } by {
+    not_above(keys, positions, places(keys), i)
+    not_above(keys, places(keys), positions, i)
+  }
+}
+
+// Sorting by the low byte and then by the high one gives a stable order, and there's only one.
+pub proof fn two_passes_sort(keys: [Int], lows: [Int], highs: [Int], moved_highs: [Int]) {
+  require lows.size == keys.size, highs.size == keys.size
+  require every i in 0..keys.size { 0 <= lows[i] < 256 and keys[i] == 256 * highs[i] + lows[i] }
+  require is_moved(highs, moved_highs, places(lows))
+  claim every i in 0..keys.size { places(moved_highs)[places(lows)[i]] == places(keys)[i] }
+
+  places_are_stable_order(lows)
+  places_are_stable_order(moved_highs)
+  first = places(lows)
+  second = places(moved_highs)
+  both = first.map(p => if 0 <= p < second.size { second[p] } else { 0 })
+  prove every i in 0..keys.size { both[i] == second[first[i]] }
+  prove every i in 0..keys.size {
+    every j in 0..keys.size {
+      if goes_before(keys, i, j) { goes_before(moved_highs, first[i], first[j]) }
+    }
+  }
+
+  stable_order_is_unique(keys, both)
+}
+
+proof fn distinct_count(xs: [Int], x: Int) {
+  require xs.all_distinct(each => each)
+  claim xs.count_of(x) == Int(xs.has(x))
+}
+
+pub proof fn places_are_a_permutation(keys: [Int]) {
+  claim is_permutation(places(keys), range_list(0, keys.size))
+
+  (positions, all) = (places(keys), range_list(0, keys.size))
+  places_are_stable_order(keys)
+  every_position_is_filled(keys, positions)
+  prove every x in positions + all { positions.count_of(x) == all.count_of(x) } by {
+    distinct_count(positions, x)
+    distinct_count(all, x)
+    prove 0 <= x < keys.size
+    prove all[x] == x
+  }
+}
+
+pub proof fn moving_permutes<T: Exact>(keys: [Int], before: [T], after: [T]) {
+  require is_moved(before, after, places(keys))
+  claim is_permutation(before, after)
+
+  if keys.size == 0 { return }
+  (positions, all) = (places(keys), range_list(0, keys.size))
+  places_are_a_permutation(keys)
+  permutation_map(positions, all, p => after.get(p) else after[0])
+  prove identical(positions.map(p => after.get(p) else after[0]), before)
+  prove identical(all.map(p => after.get(p) else after[0]), after)
+}
