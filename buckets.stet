@@ -8,6 +8,9 @@ import ./stable { count_below, place }
 // In items. That's one cache line of 16-bit floats.
 pub const prefetch_distance = 32
 
+// No array in Stet is longer than this, so sums of counts can't overflow.
+const max_array_size = 1 << 48
+
 // Calls `put(from, to)` for each item in turn, where `from` is its position now, and `to` is its
 // position once the items are stably sorted by digit. `counts` has how many items have each digit.
 pub inline fn distribute<T: Plain>(
@@ -68,6 +71,7 @@ inline fn take_four(edit next: Counts, a: u8, b: u8, c: u8, d: u8) -> (Int, Int,
   spec one = taken(old next, a)
   spec two = taken(one, b)
   spec three = taken(two, c)
+  proved require every digit in 0..256 { 0 <= next[digit] <= 2 * max_array_size }
   claim result.0 == (old next)[a]
     and result.1 == one[b]
     and result.2 == two[c]
@@ -86,10 +90,17 @@ inline fn take_four(edit next: Counts, a: u8, b: u8, c: u8, d: u8) -> (Int, Int,
 }
 
 fn bucket_starts(counts: Counts) -> Counts {
+  proved require every d in 0..256 { 0 <= counts[d] <= max_array_size }
   claim result[0] == 0 and every d in 1..256 { result[d] == result[d - 1] + counts[d - 1] }
 
   var starts = [0; 256]
-  for digit in 1..256 { starts[digit] = starts[digit - 1] + counts[digit - 1] }
+  for digit in 1..256 {
+    invariant starts[0] == 0 and every d in 1..digit { starts[d] == starts[d - 1] + counts[d - 1] }
+    invariant 0 <= starts[digit - 1] <= digit * max_array_size
+
+    starts[digit] = starts[digit - 1] + counts[digit - 1]
+  }
+
   starts
 }
 
