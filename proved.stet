@@ -3,6 +3,9 @@
 import half { BF16, F16 }
 import ./counting
 import ./halfsort { Half, Order, key }
+import ./keys
+import ./rank_types { Rank }
+import ./stable
 
 const negative_zero_bits: u16 = 0x8000
 
@@ -47,8 +50,64 @@ pub proof fn nothing_is_between_the_zeros() {
   claim key(BF16.from_bits(negative_zero_bits)) + 1 == key(BF16.from_bits(0))
 }
 
+// The sorts claim where each item goes. These say what a caller gets from that, without positions.
+
+spec fn are_in_key_order<T: Half>(values: [T], order: Order) -> Bool {
+  every j in 0..values.size {
+    every i in 0..j { key(values[i], order) <= key(values[j], order) }
+  }
+}
+
+pub fn sorted<T: Half>(input: [T], take scratch: List<T>, order: Order) -> List<T> {
+  require scratch.size >= input.size
+  claim is_permutation(input, result)
+  claim are_in_key_order(result, order)
+
+  var values = copy input
+  halfsort.sort(edit values, edit scratch, order)
+  spec input_keys = keys.keys_of(input, order)
+  proof stable.moving_permutes(input_keys, input, values)
+  proof stable.moving_sorts(input_keys, keys.keys_of(values, order))
+  values
+}
+
+// Carries each value's input position, which shows where the ties came from.
+pub fn sorted_with_positions<T: Half>(input: [T], order: Order) -> (List<T>, List<Int>) {
+  claim result.0.size == input.size and is_permutation(range_list(0, input.size), result.1)
+  claim every i in 0..input.size {
+    0 <= result.1[i] < input.size and identical(result.0[i], input[result.1[i]])
+  }
+
+  claim every j in 0..input.size {
+    every i in 0..j {
+      key(result.0[i], order) < key(result.0[j], order)
+        or (key(result.0[i], order) == key(result.0[j], order) and result.1[i] < result.1[j])
+    }
+  }
+
+  var values = copy input, scratch = copy input
+  var positions = List.filled_by(input.size, i => i), position_scratch = List.filled(input.size, 0)
+  prove positions == range_list(0, input.size)
+  halfsort.sort_with_indexes(
+    edit values,
+    edit positions,
+    edit scratch,
+    edit position_scratch,
+    order,
+  )
+  spec input_keys = keys.keys_of(input, order)
+  proof stable.moving_permutes(input_keys, range_list(0, input.size), positions)
+  proof stable.moved_positions_are_sources(input_keys, positions)
+  (values, positions)
+}
+
+// `rank` states its claim through `as_int`, so that has to be the number that a caller sees.
+pub proof fn ranks_are_plain_numbers(narrow: u32, wide: Int) {
+  claim Rank.as_int(narrow) == narrow and Rank.as_int(wide) == wide
+}
+
 // A generic function's claims are proved for the types that it's called with, so this calls each
-// one with both formats, and with the usual types of index.
+// one with both formats, and with both u32 and Int.
 pub fn call_with_each_type(a: [F16], b: [BF16], order: Order) {
   call_each_function(a, order)
   call_each_function(b, order)
@@ -57,15 +116,16 @@ pub fn call_with_each_type(a: [F16], b: [BF16], order: Order) {
 fn call_each_function<T: Half>(input: [T], order: Order) {
   // The sorts' proofs rest on this one's claims, which are only proved if something calls it.
   _ = counting.plain_count(input, order)
+  _ = sorted(input, copy input, order)
+  _ = sorted_with_positions(input, order)
 
   var values = copy input, scratch = copy input
-  halfsort.sort(edit values, edit scratch, order)
-
   var narrow = List.filled(input.size, u32(0)), narrow_scratch = List.filled(input.size, u32(0))
   halfsort.sort_with_indexes(edit values, edit narrow, edit scratch, edit narrow_scratch, order)
-  halfsort.rank(input, edit narrow, edit narrow_scratch, order)
+  if input.size <= 1 << 32 {
+    halfsort.rank(input, edit narrow, edit narrow_scratch, order)
+  }
 
   var wide = List.filled(input.size, 0), wide_scratch = List.filled(input.size, 0)
-  halfsort.sort_with_indexes(edit values, edit wide, edit scratch, edit wide_scratch, order)
   halfsort.rank(input, edit wide, edit wide_scratch, order)
 }

@@ -135,3 +135,42 @@ pub proof fn moving_permutes<T: Exact>(keys: [Int], before: [T], after: [T]) {
   prove identical(positions.map(p => after.get(p) else after[0]), before)
   prove identical(all.map(p => after.get(p) else after[0]), after)
 }
+
+// Reading the output from the front meets the items in stable order.
+pub proof fn moved_positions_are_sources(keys: [Int], sources: [Int]) {
+  require is_moved(range_list(0, keys.size), sources, places(keys))
+  claim every p in 0..keys.size {
+    0 <= sources[p] < keys.size and places(keys)[sources[p]] == p
+  }
+
+  claim every q in 0..keys.size {
+    every p in 0..q { goes_before(keys, sources[p], sources[q]) }
+  }
+
+  places_are_stable_order(keys)
+  every_position_is_filled(keys, places(keys))
+  prove every p in 0..keys.size {
+    0 <= sources[p] < keys.size and places(keys)[sources[p]] == p
+  } by {
+    prove places(keys).has(p)
+    if places(keys).find(p) is some(i) { prove sources[p] == i }
+  }
+}
+
+pub proof fn moving_sorts(keys: [Int], moved: [Int]) {
+  require is_moved(keys, moved, places(keys))
+  claim every q in 0..moved.size {
+    every p in 0..q { moved[p] <= moved[q] }
+  }
+
+  places_are_stable_order(keys)
+  every_position_is_filled(keys, places(keys))
+  prove every q in 0..moved.size {
+    every p in 0..q { moved[p] <= moved[q] }
+  } by {
+    prove places(keys).has(p) and places(keys).has(q)
+    if places(keys).find(p) is some(i) and places(keys).find(q) is some(j) {
+      prove not goes_before(keys, j, i)
+    }
+  }
+}
