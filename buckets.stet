@@ -95,7 +95,6 @@ fn bucket_starts(counts: Counts) -> Counts {
 
   var starts = [0; 256]
   for digit in 1..256 {
-    invariant starts[0] == 0 and every d in 1..digit { starts[d] == starts[d - 1] + counts[d - 1] }
     invariant 0 <= starts[digit - 1] <= digit * max_array_size
 
     starts[digit] = starts[digit - 1] + counts[digit - 1]

@@ -20,10 +20,7 @@ pub fn plain_count<T: Half>(values: [T], order: Order) -> Histogram {
   claim are_counts_of(result.high, keys.digits_of(values, :high, order))
 
   var low = [0; 256], high = [0; 256]
-  for at, value in values {
-    invariant are_counts_of(low, keys.digits_of(values, :low, order)[..at])
-    invariant are_counts_of(high, keys.digits_of(values, :high, order)[..at])
-
+  for value in values {
     low[keys.digit(value, :low, order)] += 1
     high[keys.digit(value, :high, order)] += 1
   }

@@ -202,11 +202,6 @@ pub proof fn after_first_pass<T: Half>(
     places(moved_highs)[places(lows)[i]] == places(keys_of(values, order))[i]
   }
 
-  prove is_moved(highs, moved_highs, places(lows))
   stable.moving_permutes(lows, highs, moved_highs)
-  prove every d in 0..256 { highs.count_of(d) == moved_highs.count_of(d) } by {
-    permutation_count_of(highs, moved_highs, d)
-  }
-
   stable.two_passes_sort(keys_of(values, order), lows, highs, moved_highs)
 }

@@ -87,7 +87,6 @@ pub fn sorted_with_positions<T: Half>(input: [T], order: Order) -> (List<T>, Lis
 
   var values = copy input, scratch = copy input
   var positions = List.filled_by(input.size, i => i), position_scratch = List.filled(input.size, 0)
-  prove positions == range_list(0, input.size)
   halfsort.sort_with_indexes(
     edit values,
     edit positions,

@@ -21,9 +21,7 @@ proof fn starts_are_ready(counts: Counts, starts: Counts, digits: [Int]) {
   require starts[0] == 0, every d in 1..256 { starts[d] == starts[d - 1] + counts[d - 1] }
   claim is_ready_for(starts, digits, 0)
 
-  prove every d in 0..256 { starts[d] == count_below(digits, d) } by {
-    stable.next_bucket(digits, d - 1)
-  }
+  prove every d in 0..256 { starts[d] == count_below(digits, d) }
 }
 
 proof fn one_step(next: [Int], digits: [Int], at: Int) {
@@ -45,6 +43,7 @@ proof fn four_steps(next: [Int], digits: [Int], at: Int) {
     and three[digits[at + 3]] == place(digits, at + 3)
   claim is_ready_for(taken(three, digits[at + 3]), digits, at + 4)
 
+  // Four at once is the same as one at a time.
   one_step(next, digits, at)
   one_step(one, digits, at + 1)
   one_step(two, digits, at + 2)

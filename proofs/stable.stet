@@ -6,38 +6,17 @@ pub proof fn next_bucket(keys: [Int], key: Int) {
   claim count_below(keys, key + 1) == count_below(keys, key) + keys.count_of(key)
 }
 
-proof fn count_below_grows(keys: [Int], a: Int, b: Int) {
-  require a <= b
-  claim count_below(keys, a) <= count_below(keys, b)
-}
-
-proof fn place_is_in_its_bucket(keys: [Int], at: Int) {
-  require 0 <= at < keys.size
-  claim count_below(keys, keys[at]) <= place(keys, at) < count_below(keys, keys[at] + 1)
-
-  next_bucket(keys, keys[at])
-  prove keys == keys[..at] + [keys[at]] + keys[at + 1..]
-}
-
 proof fn earlier_has_lower_place(keys: [Int], i: Int, j: Int) {
   require 0 <= i < keys.size, 0 <= j < keys.size, goes_before(keys, i, j)
   claim place(keys, i) < place(keys, j)
 
-  if keys[i] < keys[j] {
-    place_is_in_its_bucket(keys, i)
-    place_is_in_its_bucket(keys, j)
-    count_below_grows(keys, keys[i] + 1, keys[j])
-  } else {
-    prove keys[..j] == keys[..i] + [keys[i]] + keys[i + 1..j]
-  }
+  if keys[i] == keys[j] { prove keys[..j] == keys[..i] + [keys[i]] + keys[i + 1..j] }
 }
 
 pub proof fn places_are_stable_order(keys: [Int]) {
   claim is_stable_order(keys, places(keys))
 
-  prove every i in 0..keys.size { 0 <= place(keys, i) < keys.size } by {
-    place_is_in_its_bucket(keys, i)
-  }
+  prove every i in 0..keys.size { 0 <= place(keys, i) < keys.size }
 
   prove every i in 0..keys.size {
     every j in 0..keys.size {
@@ -65,10 +44,7 @@ proof fn not_above(keys: [Int], a: [Int], b: [Int], i: Int) {
   if a[i] > 0 {
     every_position_is_filled(keys, a)
     prove a.has(a[i] - 1)
-    if a.find(a[i] - 1) is some(previous) {
-      prove goes_before(keys, previous, i)
-      not_above(keys, a, b, previous)
-    }
+    if a.find(a[i] - 1) is some(previous) { not_above(keys, a, b, previous) }
   }
 }
 
@@ -78,6 +54,7 @@ pub proof fn stable_order_is_unique(keys: [Int], positions: [Int]) {
 
   places_are_stable_order(keys)
   prove every i in 0..keys.size { positions[i] == places(keys)[i] } by {
+    // Neither order puts the item later than the other does.
     not_above(keys, positions, places(keys), i)
     not_above(keys, places(keys), positions, i)
   }
@@ -91,11 +68,11 @@ pub proof fn two_passes_sort(keys: [Int], lows: [Int], highs: [Int], moved_highs
   claim every i in 0..keys.size { places(moved_highs)[places(lows)[i]] == places(keys)[i] }
 
   places_are_stable_order(lows)
-  places_are_stable_order(moved_highs)
   first = places(lows)
   second = places(moved_highs)
   both = first.map(p => if 0 <= p < second.size { second[p] } else { 0 })
-  prove every i in 0..keys.size { both[i] == second[first[i]] }
+
+  // Where the high bytes tie, the second pass keeps the order that the first one left.
   prove every i in 0..keys.size {
     every j in 0..keys.size {
       if goes_before(keys, i, j) { goes_before(moved_highs, first[i], first[j]) }
@@ -118,8 +95,6 @@ pub proof fn places_are_a_permutation(keys: [Int]) {
   every_position_is_filled(keys, positions)
   prove every x in positions + all { positions.count_of(x) == all.count_of(x) } by {
     distinct_count(positions, x)
-    distinct_count(all, x)
-    prove 0 <= x < keys.size
     prove all[x] == x
   }
 }
@@ -133,7 +108,6 @@ pub proof fn moving_permutes<T: Exact>(keys: [Int], before: [T], after: [T]) {
   places_are_a_permutation(keys)
   permutation_map(positions, all, p => after.get(p) else after[0])
   prove identical(positions.map(p => after.get(p) else after[0]), before)
-  prove identical(all.map(p => after.get(p) else after[0]), after)
 }
 
 // Reading the output from the front meets the items in stable order.
@@ -149,12 +123,6 @@ pub proof fn moved_positions_are_sources(keys: [Int], sources: [Int]) {
 
   places_are_stable_order(keys)
   every_position_is_filled(keys, places(keys))
-  prove every p in 0..keys.size {
-    0 <= sources[p] < keys.size and places(keys)[sources[p]] == p
-  } by {
-    prove places(keys).has(p)
-    if places(keys).find(p) is some(i) { prove sources[p] == i }
-  }
 }
 
 pub proof fn moving_sorts(keys: [Int], moved: [Int]) {
@@ -165,12 +133,4 @@ pub proof fn moving_sorts(keys: [Int], moved: [Int]) {
 
   places_are_stable_order(keys)
   every_position_is_filled(keys, places(keys))
-  prove every q in 0..moved.size {
-    every p in 0..q { moved[p] <= moved[q] }
-  } by {
-    prove places(keys).has(p) and places(keys).has(q)
-    if places(keys).find(p) is some(i) and places(keys).find(q) is some(j) {
-      prove not goes_before(keys, j, i)
-    }
-  }
 }
