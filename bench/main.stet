@@ -20,26 +20,27 @@ fn draw<T: Half>(shape: Shape, size: Size, from_number: fn(F64) -> T) -> List<T>
   })
 }
 
-// Gives `work` a fresh copy of the input each time, which isn't part of the time.
-fn time<T: Half>(input: [T], work: fn(edit [T])) -> Text {
+// Runs `work` on each array of `size` values in a fresh copy of the input. Copying isn't timed.
+fn time<T: Half>(input: [T], size: Size, work: fn(edit [T])) -> Text {
   var values = copy input, best = F64.infinity()
   for _ in 0..(2_000_000 / input.size).clamp(2, 200) {
     values[..].copy_from(input)
     start = Clock.monotonic()
-    work(edit values)
+    for array in 0..input.size / size { work(edit values[array * size..(array + 1) * size]) }
     best = min(best, (Clock.monotonic() - start).float_seconds())
   }
 
   (best * 1e9 / F64(input.size)).to_fixed(2).pad_start(10)
 }
 
-fn time_each_call<T: Half>(input: [T], to_number: fn(T) -> F32) -> Text {
-  var scratch = copy input
-  var indexes = List.filled(input.size, u32(0)), index_scratch = List.filled(input.size, u32(0))
+fn time_each_call<T: Half>(input: [T], size: Size, to_number: fn(T) -> F32) -> Text {
+  var scratch = copy input[..size]
+  var indexes = List.filled(size, u32(0)), index_scratch = List.filled(size, u32(0))
   [
-    time(input, (edit values) => halfsort.sort(edit values, edit scratch)),
+    time(input, size, (edit values) => halfsort.sort(edit values, edit scratch)),
     time(
       input,
+      size,
       (edit values) => halfsort.sort_with_indexes(
         edit values,
         edit indexes,
@@ -47,8 +48,8 @@ fn time_each_call<T: Half>(input: [T], to_number: fn(T) -> F32) -> Text {
         edit index_scratch,
       ),
     ),
-    time(input, (edit values) => halfsort.rank(values, edit indexes, edit index_scratch)),
-    time(input, (edit values) => values.sort_by(to_number)),
+    time(input, size, (edit values) => halfsort.rank(values, edit indexes, edit index_scratch)),
+    time(input, size, (edit values) => values.sort_by(to_number)),
   ].join("")
 }
 
@@ -61,10 +62,13 @@ fn main() -> u8 {
     }
 
     Console.print("{size.with_commas().pad_end(17)}      sort   indexes      rank   sort_by")
+
+    // The clock is too coarse for one short array, so those are timed in a batch.
+    total = size * 100_000.ceil_div(size)
     for shape in Shape.all {
-      halves = time_each_call(draw(shape, size, F16.from_f64), value => value.to_f32())
+      halves = time_each_call(draw(shape, total, F16.from_f64), size, value => value.to_f32())
       Console.print("F16  {shape.name.pad_end(12)}{halves}")
-      bfloats = time_each_call(draw(shape, size, BF16.from_f64), value => value.to_f32())
+      bfloats = time_each_call(draw(shape, total, BF16.from_f64), size, value => value.to_f32())
       Console.print("BF16 {shape.name.pad_end(12)}{bfloats}")
     }
   }
