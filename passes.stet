@@ -3,8 +3,8 @@
 import ./buckets
 import ./counting { Counts, are_counts_of }
 import ./keys { Byte, Half, Order, digit, digits_of, keys_of }
-import ./stable { is_moved, places, places_are_stable_order }
 import ./rank_types { Rank }
+import ./stable { is_moved, places, places_are_stable_order }
 
 // Copies the values to `out`, in stable order of one byte of their keys.
 pub inline fn move<T: Half>(values: [T], edit out: [T], counts: Counts, byte: Byte, order: Order) {
