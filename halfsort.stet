@@ -5,10 +5,10 @@
 
 pub module
 
-import ./counting
 import ./keys
 import ./passes
 import ./rank_types
+import ./short
 import ./stable { is_moved }
 
 // The types that can be sorted, which are F16 and BF16.
@@ -29,26 +29,26 @@ pub spec fn sorted_places<T: Half>(values: [T], order: Order) -> [Int] {
   stable.places(keys.keys_of(values, order))
 }
 
-// Sorts the values. This overwrites the first `values.size` items of `scratch`.
-pub simd fn sort<T: Half>(edit values: [T], edit scratch: [T], order: Order = :ascending) {
+// Sorts the values. This may overwrite the first `values.size` items of `scratch`.
+pub fn sort<T: Half>(edit values: [T], edit scratch: [T], order: Order = :ascending) {
   require scratch.size >= values.size
-  claim is_moved(old values, values, sorted_places(old values, order))
+  tested claim is_moved(old values, values, sorted_places(old values, order))
   claim never panics
   claim terminates
   claim never allocates
   claim never frees
 
-  counts = counting.count(values, order)
-  edit halfway = scratch[..values.size]
-  passes.move(values, edit halfway, counts.low, :low, order)
-  proof passes.after_first_pass(values, halfway, counts.high, order)
-  passes.move(halfway, edit values, counts.high, :high, order)
+  if values.size <= short.max_size {
+    short.sort(edit values, order)
+  } else {
+    passes.sort(edit values, edit scratch, order)
+  }
 }
 
 // Sorts the values, and moves each of `indexes` along with the value at the same position. They
-// can be of any plain type, such as u32 or Int, and needn't start in any order. This overwrites the
-// first `values.size` items of both scratch buffers.
-pub simd fn sort_with_indexes<T: Half, I: Plain>(
+// can be of any plain type, such as u32 or Int, and needn't start in any order. This may overwrite
+// the first `values.size` items of both scratch buffers.
+pub fn sort_with_indexes<T: Half, I: Plain>(
   edit values: [T],
   edit indexes: [I],
   edit scratch: [T],
@@ -57,24 +57,23 @@ pub simd fn sort_with_indexes<T: Half, I: Plain>(
 ) {
   require indexes.size == values.size
   require scratch.size >= values.size, index_scratch.size >= values.size
-  claim is_moved(old values, values, sorted_places(old values, order))
-  claim is_moved(old indexes, indexes, sorted_places(old values, order))
+  tested claim is_moved(old values, values, sorted_places(old values, order))
+  tested claim is_moved(old indexes, indexes, sorted_places(old values, order))
   claim never panics
   claim terminates
   claim never allocates
   claim never frees
 
-  counts = counting.count(values, order)
-  edit halfway = scratch[..values.size]
-  edit carried = index_scratch[..values.size]
-  passes.move_with_indexes(values, indexes, edit halfway, edit carried, counts.low, :low, order)
-  proof passes.after_first_pass(values, halfway, counts.high, order)
-  passes.move_with_indexes(halfway, carried, edit values, edit indexes, counts.high, :high, order)
+  if values.size <= short.max_size {
+    short.sort_with_indexes(edit values, edit indexes, edit scratch, edit index_scratch, order)
+  } else {
+    passes.sort_with_indexes(edit values, edit indexes, edit scratch, edit index_scratch, order)
+  }
 }
 
 // Sets `ranks[i]` to the position, from 0, that `sort` would move `values[i]` to. So values that
-// tie get consecutive ranks. This overwrites the first `values.size` items of `scratch`.
-pub simd fn rank<T: Half, R: Rank>(
+// tie get consecutive ranks. This may overwrite the first `values.size` items of `scratch`.
+pub fn rank<T: Half, R: Rank>(
   values: [T],
   edit ranks: [R],
   edit scratch: [R],
@@ -82,16 +81,15 @@ pub simd fn rank<T: Half, R: Rank>(
 ) {
   require ranks.size == values.size, scratch.size >= values.size
   require values.size - 1 <= R.max_rank
-  claim every i in 0..values.size { ranks[i].as_int() == sorted_places(values, order)[i] }
+  tested claim every i in 0..values.size { ranks[i].as_int() == sorted_places(values, order)[i] }
   claim never panics
   claim terminates
   claim never allocates
   claim never frees
 
-  counts = counting.count(values, order)
-  edit notes = scratch[..values.size]
-  passes.move_bits(values, edit ranks, counts.low, order)
-  proof passes.after_first_pass(values, passes.stored_values<T, R>(ranks), counts.high, order)
-  passes.note_places<T, R>(ranks, edit notes, counts.high, order)
-  passes.fetch_notes(values, notes, edit ranks, counts.low, order)
+  if values.size <= short.max_size {
+    short.rank(values, edit ranks, order)
+  } else {
+    passes.rank(values, edit ranks, edit scratch, order)
+  }
 }

@@ -118,6 +118,11 @@ test "sizes on either side of a whole number of blocks agree with the model" {
   expect_like_model(draw_bits(each(Mix.all), size, size), each(Order.all))
 }
 
+test "every short size agrees with the model" {
+  (mix, order) = (each(Mix.all), each(Order.all))
+  for size in 0..=short.max_size { expect_like_model(draw_bits(mix, size, size), order) }
+}
+
 test "a shuffle of every bit pattern agrees with the model" {
   var bits = List.filled_by(1 << 16, i => u16(i)), rng = random.new(1)
   rng.shuffle(edit bits)

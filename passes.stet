@@ -1,4 +1,5 @@
-// The passes that the sorts and the ranking are made of.
+// The general form of the sorts and the ranking, which goes by the low byte and then by the high
+// one. It works for any size, and is what the other forms are tested against.
 
 import ./buckets
 import ./counting { Counts, are_counts_of }
@@ -6,8 +7,64 @@ import ./keys { Byte, Half, Order, digit, digits_of, keys_of }
 import ./rank_types { Rank }
 import ./stable { is_moved, places, places_are_stable_order }
 
+pub simd fn sort<T: Half>(edit values: [T], edit scratch: [T], order: Order) {
+  require scratch.size >= values.size
+  claim is_moved(old values, values, places(keys_of(old values, order)))
+  claim never panics
+  claim terminates
+  claim never allocates
+  claim never frees
+
+  counts = counting.count(values, order)
+  edit halfway = scratch[..values.size]
+  move(values, edit halfway, counts.low, :low, order)
+  proof after_first_pass(values, halfway, counts.high, order)
+  move(halfway, edit values, counts.high, :high, order)
+}
+
+pub simd fn sort_with_indexes<T: Half, I: Plain>(
+  edit values: [T],
+  edit indexes: [I],
+  edit scratch: [T],
+  edit index_scratch: [I],
+  order: Order,
+) {
+  require indexes.size == values.size
+  require scratch.size >= values.size, index_scratch.size >= values.size
+  claim is_moved(old values, values, places(keys_of(old values, order)))
+  claim is_moved(old indexes, indexes, places(keys_of(old values, order)))
+  claim never panics
+  claim terminates
+  claim never allocates
+  claim never frees
+
+  counts = counting.count(values, order)
+  edit halfway = scratch[..values.size]
+  edit carried = index_scratch[..values.size]
+  move_with_indexes(values, indexes, edit halfway, edit carried, counts.low, :low, order)
+  proof after_first_pass(values, halfway, counts.high, order)
+  move_with_indexes(halfway, carried, edit values, edit indexes, counts.high, :high, order)
+}
+
+pub simd fn rank<T: Half, R: Rank>(values: [T], edit ranks: [R], edit scratch: [R], order: Order) {
+  require ranks.size == values.size, scratch.size >= values.size
+  require values.size - 1 <= R.max_rank
+  claim every i in 0..values.size { ranks[i].as_int() == places(keys_of(values, order))[i] }
+  claim never panics
+  claim terminates
+  claim never allocates
+  claim never frees
+
+  counts = counting.count(values, order)
+  edit notes = scratch[..values.size]
+  move_bits(values, edit ranks, counts.low, order)
+  proof after_first_pass(values, stored_values<T, R>(ranks), counts.high, order)
+  note_places<T, R>(ranks, edit notes, counts.high, order)
+  fetch_notes(values, notes, edit ranks, counts.low, order)
+}
+
 // Copies the values to `out`, in stable order of one byte of their keys.
-pub inline fn move<T: Half>(values: [T], edit out: [T], counts: Counts, byte: Byte, order: Order) {
+inline fn move<T: Half>(values: [T], edit out: [T], counts: Counts, byte: Byte, order: Order) {
   spec digits = digits_of(values, byte, order)
 
   require out.size == values.size
@@ -34,7 +91,7 @@ pub inline fn move<T: Half>(values: [T], edit out: [T], counts: Counts, byte: By
 }
 
 // Does the same, and copies each index to the same position as its value.
-pub inline fn move_with_indexes<T: Half, I: Plain>(
+inline fn move_with_indexes<T: Half, I: Plain>(
   values: [T],
   indexes: [I],
   edit out: [T],
@@ -72,12 +129,7 @@ pub inline fn move_with_indexes<T: Half, I: Plain>(
 
 // Ranking's first pass, which moves the values by their low bytes. It has no buffer for values, so
 // it stores their bit patterns as ranks.
-pub inline fn move_bits<T: Half, R: Rank>(
-  values: [T],
-  edit out: [R],
-  counts: Counts,
-  order: Order,
-) {
+inline fn move_bits<T: Half, R: Rank>(values: [T], edit out: [R], counts: Counts, order: Order) {
   spec digits = digits_of(values, :low, order)
 
   require out.size == values.size
@@ -110,12 +162,12 @@ inline fn stored_value<T: Half, R: Rank>(bits: R) -> T {
   T.from_bit_pattern(u16.wrap(bits.as_int()))
 }
 
-pub spec fn stored_values<T: Half, R: Rank>(stored: [R]) -> [T] {
+spec fn stored_values<T: Half, R: Rank>(stored: [R]) -> [T] {
   stored.map(bits => stored_value<T, R>(bits))
 }
 
 // Ranking's second pass, which only notes where the high byte would send each stored value.
-pub inline fn note_places<T: Half, R: Rank>(
+inline fn note_places<T: Half, R: Rank>(
   stored: [R],
   edit notes: [R],
   counts: Counts,
@@ -150,7 +202,7 @@ pub inline fn note_places<T: Half, R: Rank>(
 // Ranking's last pass, which repeats the first to get from each value to its note. That reads 256
 // runs in order, where carrying indexes would have had to write all over `ranks`, and miss the
 // cache.
-pub inline fn fetch_notes<T: Half, R: Rank>(
+inline fn fetch_notes<T: Half, R: Rank>(
   values: [T],
   notes: [R],
   edit ranks: [R],
@@ -185,12 +237,7 @@ pub inline fn fetch_notes<T: Half, R: Rank>(
 
 // What the second pass needs to know of the first. The high bytes' counts still hold, and sorting
 // by them finishes the sort.
-pub proof fn after_first_pass<T: Half>(
-  values: [T],
-  halfway: [T],
-  high_counts: Counts,
-  order: Order,
-) {
+proof fn after_first_pass<T: Half>(values: [T], halfway: [T], high_counts: Counts, order: Order) {
   spec lows = digits_of(values, :low, order)
   spec highs = digits_of(values, :high, order)
   spec moved_highs = digits_of(halfway, :high, order)

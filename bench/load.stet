@@ -1,5 +1,5 @@
 // Times the mix in TICKET.md. It takes the number of rounds, and optionally the names of the jobs
-// to run. For each job and format, it prints the median time of a round, and a checksum of the
+// to run. For each job and format, it prints the best time of a round, and a checksum of the
 // answers, so that two builds can be compared.
 
 import half { BF16, F16 }
@@ -135,10 +135,10 @@ fn time_jobs<T: Half>(format: Str, jobs: [Job], rounds: Size, from_number: fn(F6
   for job in jobs {
     input = draw(job, from_number)
     tallies = List.filled_by(rounds, _ => buffers.run(job, input))
-    median = tallies.sorted_by(tally => tally.time.micros())[rounds / 2]
-    ms = median.time.float_seconds() * 1e3
+    best = tallies.min_by(tally => tally.time.micros()) else panic("there is at least one round")
+    ms = best.time.float_seconds() * 1e3
     Console.print(
-      "{format} {job.name.pad_end(11)}{ms.to_fixed(1).pad_start(7)} ms  {median.checksum}"
+      "{format} {job.name.pad_end(11)}{ms.to_fixed(1).pad_start(7)} ms  {best.checksum}"
     )
 
     // A round has one layer, and every other layer is cut.
