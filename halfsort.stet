@@ -5,11 +5,13 @@
 
 pub module
 
+import ./carrying
 import ./keys
 import ./passes
 import ./rank_types
 import ./short
 import ./stable { is_moved }
+import ./tables
 
 // The types that can be sorted, which are F16 and BF16.
 pub trait Half = keys.Half
@@ -66,6 +68,8 @@ pub fn sort_with_indexes<T: Half, I: Plain>(
 
   if values.size <= short.max_size {
     short.sort_with_indexes(edit values, edit indexes, edit scratch, edit index_scratch, order)
+  } else if carrying.min_size <= values.size <= tables.max_size {
+    carrying.sort(edit values, edit indexes, edit scratch, edit index_scratch, order)
   } else {
     passes.sort_with_indexes(edit values, edit indexes, edit scratch, edit index_scratch, order)
   }

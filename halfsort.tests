@@ -2,6 +2,7 @@ import half { BF16, F16 }
 import random
 import sim
 import tasks
+import ./mixes { Mix, draw_bits }
 import ./model { Decoded }
 
 fn expect_keys_in_order<T: Decoded>(order: Order) {
@@ -26,28 +27,6 @@ test "the same bits can be a NaN as a half float and a number as a bfloat16" {
   bits: u16 = each(0x7c01, 0x7f80, 0xfc01, 0xff80)
   expect key(F16.from_bits(bits)) == 0xffff
   expect key(BF16.from_bits(bits)) < 0xffff
-}
-
-// Both zeros, the smallest subnormals, and each format's infinities with their neighbors.
-const edge_bits: [u16; 18] = [
-  0x0000, 0x8000, 0x0001, 0x8001, 0x7bff, 0xfbff, 0x7c00, 0xfc00, 0x7c01, 0xfc01,
-  0x7f7f, 0xff7f, 0x7f80, 0xff80, 0x7f81, 0xff81, 0x7fff, 0xffff,
-]
-
-// Mixes of bit patterns, from those that seldom share a bucket to those that always do.
-type Mix = any_bits | edges | one_high_byte | one_low_byte | two_values | one_value
-
-fn draw_bits(mix: Mix, size: Size, seed: Int) -> List<u16> {
-  var rng = random.new(seed)
-  fixed = u16(rng.below(1 << 16))
-  List.filled_by(size, _ => match mix {
-    :any_bits => u16(rng.below(1 << 16))
-    :edges => edge_bits[rng.below(edge_bits.size)]
-    :one_high_byte => fixed ^ u16(rng.below(256))
-    :one_low_byte => fixed ^ (u16(rng.below(256)) << 8)
-    :two_values => fixed ^ (u16(rng.below(2)) * 0x0101)
-    :one_value => fixed
-  })
 }
 
 // `==` on 16-bit floats compares their bits, so these checks also see a changed NaN or zero.
@@ -194,4 +173,13 @@ test "too few or too many ranks panic, and so does a short scratch buffer" {
   (rank_count, scratch_size) = each((2, 3), (4, 4), (3, 2))
   sim.allow_panics(1)
   expect tasks.isolated(() => try_rank(3, rank_count, scratch_size)) fails tasks.StopReport { .. }
+}
+
+test "a number can be rebuilt from its key" {
+  order = each(Order.all)
+  for bits in 0..1 << 16 {
+    (half, bfloat) = (F16.from_bits(u16(bits)), BF16.from_bits(u16(bits)))
+    expect half.to_f32().is_nan() or keys.number_with<F16>(key(half, order), order) == half
+    expect bfloat.to_f32().is_nan() or keys.number_with<BF16>(key(bfloat, order), order) == bfloat
+  }
 }

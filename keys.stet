@@ -42,6 +42,23 @@ pub inline fn key<T: Half>(value: T, order: Order) -> u16 {
   if (bits & ~sign_bit) > T.infinity_bits { nan_key } else { rising ^ all_if_descending }
 }
 
+// Returns the number that has this key. It undoes `key`, for any value but a NaN.
+pub inline fn number_with<T: Half>(number_key: u16, order: Order) -> T {
+  rising = if order is :descending { ~number_key } else { number_key }
+  T.from_bit_pattern(if rising >= sign_bit { rising ^ sign_bit } else { ~rising })
+}
+
+// Among numbers whose keys share a high byte, the low byte of the key is that of the bits, either
+// always flipped or never. So these two go between a number and that byte, given `lowest`, the
+// number for which it's 0.
+pub inline fn steps_from<T: Half>(lowest: T, number: T) -> u8 {
+  u8.wrap(number.bit_pattern() ^ lowest.bit_pattern())
+}
+
+pub inline fn after_steps<T: Half>(lowest: T, steps: u8) -> T {
+  T.from_bit_pattern(lowest.bit_pattern() ^ u16(steps))
+}
+
 // Which byte of the key a pass sorts by.
 pub type Byte = low | high
 

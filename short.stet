@@ -49,6 +49,30 @@ pub simd fn rank<T: Half, R: Rank>(values: [T], edit ranks: [R], order: Order) {
   place_each(digits_of(values, order), values.size, (from, to) => { ranks[from] = R.from_int(to) })
 }
 
+// The second pass for a small bucket of a long array, whose keys all have the same high byte.
+pub simd fn move_by_low_byte<T: Half, I: Plain>(
+  values: [T],
+  indexes: [I],
+  edit out: [T],
+  edit out_indexes: [I],
+  order: Order,
+) {
+  require values.size <= max_size, indexes.size == values.size
+  require out.size == values.size, out_indexes.size == values.size
+
+  digits = digits_of(values, order)
+  distribute<1>(
+    values.size.ceil_div(group_size),
+    at => digits.lows[at],
+    (from, to) => {
+      if from < values.size {
+        out[to] = values[from]
+        out_indexes[to] = indexes[from]
+      }
+    },
+  )
+}
+
 // The bytes of each key, as slots in a Table. The low byte of each of `highs` is its position.
 type Digits { lows: [u8; max_size + group_size], highs: [u16; max_size + group_size] }
 

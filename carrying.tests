@@ -1,0 +1,37 @@
+import half { BF16, F16 }
+import ./mixes { Mix, draw_bits }
+import ./model { Decoded }
+
+// These passes work for any size, so the tests can be much shorter than `min_size`.
+fn expect_sorts_like_model<T: Decoded>(input: [T], order: Order) {
+  positions = model.sorted_positions(input, order)
+  var values = copy input, scratch = List.filled(input.size + 40, T.of_bits(0x1234))
+  var indexes = List.filled_by(input.size, at => -at)
+  var index_scratch = List.filled(input.size + 3, 77)
+  sort(edit values, edit indexes, edit scratch, edit index_scratch, order)
+  expect values == positions.map(at => input[at]) and indexes == positions.map(at => -at)
+  expect scratch[input.size..] == [T.of_bits(0x1234); 40] and index_scratch[input.size..] == [77; 3]
+}
+
+fn expect_like_model(bits: [u16], order: Order) {
+  expect_sorts_like_model(bits.map(F16.from_bits), order)
+  expect_sorts_like_model(bits.map(BF16.from_bits), order)
+}
+
+type Length = Int where 0 <= it <= 5000
+
+test "any mix agrees with the model" (mix: Mix, size: Length, seed: Int, order: Order) {
+  expect_like_model(draw_bits(mix, size, seed), order)
+}
+
+test "buckets on either side of each change of method agree with the model" {
+  size = each(short.max_size, 1024, min_fill_size - 1, 2048) + each(0, 1)
+  mix: Mix = each(:one_high_byte, :one_value, :edges)
+  expect_like_model(draw_bits(mix, size, size), each(Order.all))
+}
+
+test "a bucket that's large enough to fill agrees with the model, whatever its high byte" {
+  high = u16(each(0x00, 0x3c, 0x7b, 0x7c, 0x7f, 0x80, 0xbc, 0xfb, 0xfc, 0xff))
+  bits = draw_bits(:any_bits, 4 * min_fill_size, 1).map(any => high << 8 | any & 0xff)
+  expect_like_model(bits, each(Order.all))
+}
