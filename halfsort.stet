@@ -5,6 +5,7 @@
 
 pub module
 
+import ./bare
 import ./carrying
 import ./keys
 import ./passes
@@ -42,6 +43,8 @@ pub fn sort<T: Half>(edit values: [T], edit scratch: [T], order: Order = :ascend
 
   if values.size <= short.max_size {
     short.sort(edit values, order)
+  } else if bare.min_size <= values.size <= tables.max_size {
+    bare.sort(edit values, edit scratch, order)
   } else {
     passes.sort(edit values, edit scratch, order)
   }

@@ -1,7 +1,7 @@
 // Writes a sorted bucket of numbers from how many there are of each.
 
 import ./keys { Half }
-import ./tables { Table }
+import ./tables { Table, read_ahead }
 
 const row_size = 32
 
@@ -20,6 +20,7 @@ pub inline fn write<T: Half>(edit out: [T], lowest: T, counts: Table) {
         decreases end - at
 
         for k in 0..row_size { out[at + k] = value }
+        out.prefetch(at + read_ahead)
         at += row_size
         if at >= end { break }
       }

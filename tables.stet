@@ -6,6 +6,10 @@ pub const max_size = 0xffff_ffff
 // A count or a position for each digit.
 pub type Table = [u32; 256]
 
+// The size of each of several tables that take turns. The spare cache line keeps them from
+// competing for the same places in the cache.
+pub const padded_size = 256 + 16
+
 // How far ahead to ask for the input, in items.
 pub const read_ahead = 1024
 
@@ -20,8 +24,7 @@ const margin = 64
 pub inline fn count<T: Plain, n>(items: [T], digit_of: fn(T) -> u8) -> Table {
   require items.size <= max_size, n > 0
 
-  // The spare line keeps the tables from competing for the same places in the cache.
-  var tables = [[u32(0); 256 + 16]; n], digits = [u8(0); block_size]
+  var tables = [[u32(0); padded_size]; n], digits = [u8(0); block_size]
   for at in 0..items.size by block_size {
     block = items[at..min(at + block_size, items.size)]
     for k in 0..block.size { digits[k] = digit_of(block[k]) }
@@ -33,6 +36,10 @@ pub inline fn count<T: Plain, n>(items: [T], digit_of: fn(T) -> u8) -> Table {
     for k in block.size / 16 * 16..block.size { tables[0][digits[k]] += 1 }
   }
 
+  total(tables)
+}
+
+pub inline fn total<n>(tables: [[u32; padded_size]; n]) -> Table {
   var counts = [u32(0); 256]
   for digit in 0..256 {
     for table in 0..n { counts[digit] += tables[table][digit] }
@@ -42,10 +49,10 @@ pub inline fn count<T: Plain, n>(items: [T], digit_of: fn(T) -> u8) -> Table {
 }
 
 pub inline fn starts_of(counts: Table) -> Table {
-  var starts = [u32(0); 256], total: u32 = 0
+  var starts = [u32(0); 256], sum: u32 = 0
   for digit in 0..256 {
-    starts[digit] = total
-    total += counts[digit]
+    starts[digit] = sum
+    sum += counts[digit]
   }
 
   starts
