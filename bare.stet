@@ -42,7 +42,7 @@ pub simd fn sort<T: Half>(edit values: [T], edit scratch: [T], order: Order) {
 
     var kept = size
     if size == block_size and zeros_here >= block_size / 8 {
-      kept = zeros.drop(edit block, zero_key)
+      kept = zeros.drop(edit block[..2 * size], zero_key)
       zero_count += size - kept
     }
 

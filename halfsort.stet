@@ -10,6 +10,7 @@ import ./carrying
 import ./keys
 import ./passes
 import ./rank_types
+import ./ranking
 import ./short
 import ./stable { is_moved }
 import ./tables
@@ -96,6 +97,8 @@ pub fn rank<T: Half, R: Rank>(
 
   if values.size <= short.max_size {
     short.rank(values, edit ranks, order)
+  } else if ranking.min_size <= values.size <= R.max_rank {
+    ranking.rank(values, edit ranks, edit scratch, order)
   } else {
     passes.rank(values, edit ranks, edit scratch, order)
   }

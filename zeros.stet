@@ -21,11 +21,11 @@ fn picks_for(kept: Int) -> [Byte; 16] {
 }
 
 // Moves the keys that aren't `dropped` to the front of the block, and returns how many there are.
-pub inline fn drop<n>(edit block: [u8; n], dropped: u16) -> Size {
-  require n % 64 == 0
+pub inline fn drop(edit block: [u8], dropped: u16) -> Size {
+  require block.size % 64 == 0
 
   var end: Size = 0
-  for row in 0..n / 64 {
+  for row in 0..block.size / 64 {
     kept = masks.bitmask_x32(k => block.load_le16(64 * row + 2 * k) != dropped)
     for part in 0..4 {
       lanes = u8.wrap(kept >> (8 * part))
