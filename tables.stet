@@ -25,9 +25,17 @@ pub inline fn count<T: Plain, n>(items: [T], digit_of: fn(T) -> u8) -> Table {
   require items.size <= max_size, n > 0
 
   var tables = [[u32(0); padded_size]; n], digits = [u8(0); block_size]
-  for at in 0..items.size by block_size {
+  for index in 0..items.size.ceil_div(block_size) {
+    at = index * block_size
     block = items[at..min(at + block_size, items.size)]
     for k in 0..block.size { digits[k] = digit_of(block[k]) }
+    if steady_count(digits[..block.size]) is some(steady) {
+      for line in 0..block_size / 32 { items.prefetch(at + 32 * line + 2 * read_ahead) }
+      tables[0][digits[0]] += u32(steady)
+      tables[0][0xff] += u32(block.size - steady)
+      continue
+    }
+
     for group in 0..block.size / 16 {
       items.prefetch(at + 16 * group + read_ahead)
       for k in 0..16 { tables[k % n][digits[16 * group + k]] += 1 }
@@ -37,6 +45,22 @@ pub inline fn count<T: Plain, n>(items: [T], digit_of: fn(T) -> u8) -> Table {
   }
 
   total(tables)
+}
+
+// In slowly changing data, a whole block often has one digit, apart from the NaNs' 0xff. If this
+// one does, returns how many have that digit, which vectors can count.
+inline fn steady_count(digits: [u8]) -> Size? {
+  require 1 <= digits.size <= block_size
+
+  first = digits[0]
+  if digits[digits.size / 2] != first or digits[digits.size - 1] != first { return none }
+  var steady: u16 = 0, others: u8 = 0
+  for digit in digits {
+    steady += u16(digit == first)
+    others |= u8((digit != first) & (digit != 0xff))
+  }
+
+  if others == 0 { steady } else { none }
 }
 
 pub inline fn total<n>(tables: [[u32; padded_size]; n]) -> Table {
