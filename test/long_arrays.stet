@@ -1,0 +1,66 @@
+// Compares each public call with the general form, which is proved, on arrays that are too long for
+// the tests' model. The sizes are those at which a call changes its method, and one of many
+// megabytes.
+
+import half { BF16, F16 }
+import random
+import ../bare
+import ../carrying
+import ../halfsort { Half, Order }
+import ../passes
+import ../ranking
+
+type Shape = any_bits | bell | half_zeros | drifting | constant | ramp
+
+fn draw<T: Half>(shape: Shape, size: Size, from_number: fn(F64) -> T) -> List<T> {
+  var rng = random.new(size)
+  List.filled_by(size, at => {
+    bell = rng.float() + rng.float() + rng.float() - 1.5
+    match shape {
+      :any_bits => T.from_bit_pattern(u16(rng.below(1 << 16)))
+      :bell => from_number(bell)
+      :half_zeros => from_number(max(bell, 0.0))
+      :drifting if rng.below(100) == 0 => T.from_bit_pattern(0xff81 + u16(rng.below(127)))
+      :drifting => from_number(15.0 + 15.0 * F64(at) / F64(size) + 0.2 * bell)
+      :constant => from_number(1.0)
+      :ramp => T.from_bit_pattern(u16.wrap(at))
+    }
+  })
+}
+
+fn agrees<T: Half + Equal>(input: [T], order: Order) -> Bool {
+  positions = List.filled_by(input.size, at => u32(at))
+  var scratch = copy input, index_scratch = copy positions
+  var sorted = copy input, sources = copy positions
+  passes.sort_with_indexes(edit sorted, edit sources, edit scratch, edit index_scratch, order)
+
+  var alone = copy input, carried = copy input, indexes = copy positions, ranks = copy positions
+  halfsort.sort(edit alone, edit scratch, order)
+  halfsort.sort_with_indexes(edit carried, edit indexes, edit scratch, edit index_scratch, order)
+  halfsort.rank(input, edit ranks, edit index_scratch, order)
+  alone == sorted
+    and carried == sorted
+    and indexes == sources
+    and sources.map(source => ranks[source]) == positions
+}
+
+fn main() -> u8 {
+  var sizes: List<Int> = [4_000_037], code: u8 = 0
+  for size in [carrying.min_size, bare.min_size, ranking.min_size] {
+    sizes.extend([size - 1, size])
+  }
+
+  for size in sizes {
+    for shape in Shape.all {
+      (halves, bfloats) = (draw(shape, size, F16.from_f64), draw(shape, size, BF16.from_f64))
+      for order in Order.all {
+        if not agrees(halves, order) or not agrees(bfloats, order) {
+          Console.print("{size} values differ: {shape}, {order}")
+          code = 1
+        }
+      }
+    }
+  }
+
+  code
+}
