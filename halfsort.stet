@@ -37,7 +37,7 @@ pub spec fn sorted_places<T: Half>(values: [T], order: Order) -> [Int] {
 pub fn sort<T: Half>(edit values: [T], edit scratch: [T], order: Order = :ascending) {
   require scratch.size >= values.size
   tested claim is_moved(old values, values, sorted_places(old values, order))
-  claim never panics
+  tested claim never panics
   claim terminates
   claim never allocates
   claim never frees
@@ -65,7 +65,7 @@ pub fn sort_with_indexes<T: Half, I: Plain>(
   require scratch.size >= values.size, index_scratch.size >= values.size
   tested claim is_moved(old values, values, sorted_places(old values, order))
   tested claim is_moved(old indexes, indexes, sorted_places(old values, order))
-  claim never panics
+  tested claim never panics
   claim terminates
   claim never allocates
   claim never frees
@@ -90,7 +90,7 @@ pub fn rank<T: Half, R: Rank>(
   require ranks.size == values.size, scratch.size >= values.size
   require values.size - 1 <= R.max_rank
   tested claim every i in 0..values.size { ranks[i].as_int() == sorted_places(values, order)[i] }
-  claim never panics
+  tested claim never panics
   claim terminates
   claim never allocates
   claim never frees

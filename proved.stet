@@ -1,9 +1,10 @@
-// The package's laws, stated for its public functions and for both formats.
+// The package's laws, stated for both formats.
 
 import half { BF16, F16 }
 import ./counting
 import ./halfsort { Half, Order, key }
 import ./keys
+import ./passes
 import ./rank_types { Rank }
 import ./stable
 
@@ -51,6 +52,7 @@ pub proof fn nothing_is_between_the_zeros() {
 }
 
 // The sorts claim where each item goes. These say what a caller gets from that, without positions.
+// They call the general form, since the public calls' claims are only tested.
 
 spec fn are_in_key_order<T: Half>(values: [T], order: Order) -> Bool {
   every j in 0..values.size {
@@ -64,7 +66,7 @@ pub fn sorted<T: Half>(input: [T], take scratch: List<T>, order: Order) -> List<
   claim are_in_key_order(result, order)
 
   var values = copy input
-  halfsort.sort(edit values, edit scratch, order)
+  passes.sort(edit values, edit scratch, order)
   spec input_keys = keys.keys_of(input, order)
   proof stable.moving_permutes(input_keys, input, values)
   proof stable.moving_sorts(input_keys, keys.keys_of(values, order))
@@ -87,13 +89,7 @@ pub fn sorted_with_positions<T: Half>(input: [T], order: Order) -> (List<T>, Lis
 
   var values = copy input, scratch = copy input
   var positions = List.filled_by(input.size, i => i), position_scratch = List.filled(input.size, 0)
-  halfsort.sort_with_indexes(
-    edit values,
-    edit positions,
-    edit scratch,
-    edit position_scratch,
-    order,
-  )
+  passes.sort_with_indexes(edit values, edit positions, edit scratch, edit position_scratch, order)
   spec input_keys = keys.keys_of(input, order)
   proof stable.moving_permutes(input_keys, range_list(0, input.size), positions)
   proof stable.moved_positions_are_sources(input_keys, positions)
@@ -119,6 +115,8 @@ fn call_each_function<T: Half>(input: [T], order: Order) {
   _ = sorted_with_positions(input, order)
 
   var values = copy input, scratch = copy input
+  halfsort.sort(edit values, edit scratch, order)
+
   var narrow = List.filled(input.size, u32(0)), narrow_scratch = List.filled(input.size, u32(0))
   halfsort.sort_with_indexes(edit values, edit narrow, edit scratch, edit narrow_scratch, order)
   if input.size <= 1 << 32 {
@@ -126,5 +124,6 @@ fn call_each_function<T: Half>(input: [T], order: Order) {
   }
 
   var wide = List.filled(input.size, 0), wide_scratch = List.filled(input.size, 0)
+  halfsort.sort_with_indexes(edit values, edit wide, edit scratch, edit wide_scratch, order)
   halfsort.rank(input, edit wide, edit wide_scratch, order)
 }
