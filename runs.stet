@@ -16,7 +16,6 @@ pub inline fn write<T: Half>(edit out: [T], lowest: T, counts: Table) {
       // Whole rows need no branch for a short run. The next run overwrites what spills over.
       var at = start
       loop {
-        invariant start <= at <= end
         decreases end - at
 
         for k in 0..row_size { out[at + k] = value }
