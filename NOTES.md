@@ -8,6 +8,10 @@
   so they keep their input order, whatever their signs and payloads.
 - **What is the rank of values that tie?** A rank is the position, from 0, that the stable sort
   would give the value. So ties get consecutive ranks, and not a shared or an average one.
+- **How far does "two byte-wide passes" bind?** It's taken as the method that both sorts have to use
+  at every size, with either byte first, so there's no sorting network for short rows and no single
+  16-bit pass for long ones, though those might be faster. SPEC.md gives no method for ranks, so a
+  long array is ranked from a count of every key.
 
 ## Rules that must always hold
 1. My numbers come out in numeric order, with -0 just below +0.

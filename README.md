@@ -44,35 +44,60 @@ and what it holds beforehand doesn't matter.
 demo/main.stet finds a median and the largest few. Build it with
 `stet build demo/main.stet -o tmp/demo`, and run `tmp/demo`.
 
+## How it works
+The sorts always make two byte-wide passes, in a form that suits the array's size.
+
+| Values | Call | Form |
+|-|-|-|
+| Up to 256 | All | Low byte and then high, with counts that fit in bytes (short.stet) |
+| From 16,384 | `sort_with_indexes` | High byte and then low, within each bucket (carrying.stet) |
+| From 262,144 | `sort` | The same order, moving only the keys' low bytes, and only counting zeros (bare.stet) |
+| From 263,232 | `rank` | Counts every key in the scratch space, and moves nothing (ranking.stet) |
+| In between, or from 2^32 | All | The general form, by low byte and then high (passes.stet) |
+
+`Int` ranks are counted in the scratch space from 2^32 values too. A long `sort` uses about 50 KB of
+stack, and the other calls use about 12 KB at most.
+
 ## Speed
-On one core of an AMD EPYC (Zen 5), with a million values in random order:
+On one core of an Intel Xeon (Emerald Rapids, 2.5 GHz), in either format:
 
-| Call | Time for each value |
-|-|-|
-| `sort` | 2 to 2.5 ns |
-| `sort_with_indexes`, with `u32`s | 2.7 to 3.6 ns |
-| `rank`, with `u32`s | 2.8 to 3.5 ns |
-| The standard `sort_by`, on decoded values | 20 to 55 ns |
+| Job | Time | For each value |
+|-|-|-|
+| `sort`, 16 million bell-shaped values | 24 to 27 ms | 1.6 ns |
+| The same, with half of them zero | 16 to 23 ms | 1.2 ns |
+| `sort_with_indexes`, 128 rows of 128,000 scores | 56 to 60 ms | 3.5 ns |
+| `sort_with_indexes`, 8 million drifting readings | 26 to 30 ms | 3.5 ns |
+| `rank`, the same readings | 11 to 12 ms | 1.4 ns |
+| `sort_with_indexes`, 100,000 rows of 8 to 256 scores | 50 to 54 ms | 3.9 ns |
 
-Sorting 4.3 billion values took 10 seconds. A call takes at least 0.3 µs, so the standard sort is
-faster below about 40 values, and it can be on input that's already in order. To time it yourself,
-build with `stet build bench/main.stet -o tmp/bench`, and run `tmp/bench 1000000`.
+Indexes and ranks are `u32`s there. To time those jobs, build with
+`stet build bench/load.stet -o tmp/load`, and run `tmp/load 9`.
+
+The standard `sort_by` takes 30 to 85 ns a value on a million values in random order. A call here
+takes at least 0.1 µs, so the standard sort is faster below about 12 values, and it can be on input
+that's already in order. To compare the two at any size, build with
+`stet build bench/main.stet -o tmp/bench`, and run `tmp/bench 1000000`.
 
 ## What's proved
 These hold for every input, for both formats and both orders, with `u32` or `Int` indexes and ranks.
 - Ascending keys order any two numbers as their values compare, and -0 has the key just below +0's.
   Descending keys order them the other way. Every NaN has the highest key, and no number does.
+- Sorting and ranking never allocate or free memory, and never run forever.
+
+These are proved of the general form alone.
 - Both sorts put each value where a stable sort by key would. The output is a permutation of the
   input, bit for bit, and is in key order, with ties in input order.
 - Each index moves with its value, and each rank is the position that the sort gives that value.
-- The pair-at-a-time counting pass gives the same counts as a plain loop.
-- Sorting and ranking never allocate or free memory. They always finish, and can't panic if the
-  buffers' sizes are right.
+- Its pair-at-a-time counting pass gives the same counts as a plain loop.
+- It can't panic if the buffers' sizes are right.
+
+**For the public calls, which choose among the forms, the answers and the absence of panics are only
+tested.** Tests compare each form with a comparison sort of decoded values, and check that spare
+scratch space is left alone. A script compares the calls with the general form on long arrays.
 
 The key's proof for `F16` reads the bits as IEEE 754 defines them. That it agrees with `F16.to_f32`
-is only tested, on all 65,536 bit patterns. Tests also compare every call with a comparison sort of
-decoded values, and check that spare scratch space is left alone. Other types of index run the same
-code, but aren't covered by these proofs.
+is only tested, on all 65,536 bit patterns. Other types of index run the same code, but aren't
+covered by these proofs.
 
 The buffers' sizes, and the limit on `u32` ranks, are checked on every call. A call that gets one
 wrong panics before it changes anything.
