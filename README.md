@@ -41,6 +41,9 @@ Each takes `:ascending`, which is the default, or `:descending` as its last argu
 exactly one index or rank for each value. A scratch buffer must be at least as long as the values,
 and what it holds beforehand doesn't matter.
 
+Your own code can be generic over `halfsort.Half` and `halfsort.Rank`, but it can't add a type to
+either. To sort values that have tags, pass the tags as indexes.
+
 demo/main.stet finds a median and the largest few. Build it with
 `stet build demo/main.stet -o tmp/demo`, and run `tmp/demo`.
 

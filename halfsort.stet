@@ -15,10 +15,10 @@ import ./short
 import ./stable { is_moved }
 import ./tables
 
-// The types that can be sorted, which are F16 and BF16.
+// The types that can be sorted, which are F16 and BF16. No other type can be made one.
 pub trait Half = keys.Half
 
-// The types that ranks can be written as, which are u32 and Int.
+// The types that ranks can be written as, which are u32 and Int. No other can be made one.
 pub trait Rank = rank_types.Rank
 
 // Either :ascending or :descending.

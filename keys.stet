@@ -1,12 +1,13 @@
 // Turns a 16-bit float into an unsigned key, so that comparing keys compares the numbers.
 
 import half { BF16, F16 }
+import ./closed { BuiltIn }
 
 // NaNs come last in both orders.
 pub type Order = ascending | descending
 
 // A 16-bit float, whose bits are a sign, then an exponent, then a fraction.
-pub trait Half: Plain {
+pub trait Half: Plain + BuiltIn {
   // The bits of positive infinity. Any larger magnitude is a NaN.
   const infinity_bits: u16
   bit_pattern(self) -> u16 uses nothing

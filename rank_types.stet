@@ -1,8 +1,10 @@
 // The integer types that ranks can be written as. u32 needs half the memory, and Int has room for
 // the ranks of an array of any size.
 
+import ./closed { BuiltIn }
+
 // Each of these has at least 16 bits, since ranking also keeps values' bit patterns in them.
-pub trait Rank: Plain {
+pub trait Rank: Plain + BuiltIn {
   const max_rank: Int
   from_int(number: Int) -> Self uses nothing
   as_int(self) -> Int uses nothing

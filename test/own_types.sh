@@ -1,0 +1,70 @@
+#!/bin/sh
+# Checks that a caller can't make a type of its own a Half or a Rank, and can still write code
+# that's generic over those traits.
+
+set -eu
+folder=tmp/own_types
+mkdir -p "$folder"
+
+expect_refused() {
+  if stet check "$folder/$1.stet" >"$folder/$1.log" 2>&1; then
+    echo "$1.stet was accepted"
+    exit 1
+  fi
+
+  grep -q "unmet-trait.*BuiltIn" "$folder/$1.log" || { cat "$folder/$1.log"; exit 1; }
+}
+
+# A long sort rebuilds values from their bits, so it would reset these tags.
+cat >"$folder/tagged.stet" <<'END'
+import halfsort { Half }
+
+data Tagged { bits: u16, tag: u8 }
+
+Tagged is Half {
+  infinity_bits = 0x7c00
+  fn bit_pattern(self) -> u16 { @bits }
+  fn from_bit_pattern(bits: u16) -> Tagged { Tagged { bits, tag: 0 } }
+}
+
+fn main() {
+  var values = [Tagged { bits: 1, tag: 2 }], scratch = copy values
+  halfsort.sort(edit values, edit scratch)
+}
+END
+expect_refused tagged
+
+# Ranking keeps 16-bit patterns in the ranks, and this type would cut them short.
+cat >"$folder/narrow.stet" <<'END'
+import half { F16 }
+import halfsort { Rank }
+
+data Narrow { number: u8 }
+
+Narrow is Rank {
+  max_rank = 1000
+  fn from_int(number: Int) -> Narrow { Narrow { number: u8.wrap(number) } }
+  fn as_int(self) -> Int { @number }
+}
+
+fn main() {
+  var ranks = [Narrow { number: 0 }], scratch = copy ranks
+  halfsort.rank([F16.from_bits(0)], edit ranks, edit scratch)
+}
+END
+expect_refused narrow
+
+cat >"$folder/generic.stet" <<'END'
+import half { F16 }
+import halfsort { Half, Rank }
+
+fn rank_down<T: Half, R: Rank>(values: [T], edit ranks: [R], edit scratch: [R]) {
+  halfsort.rank(values, edit ranks, edit scratch, :descending)
+}
+
+fn main() {
+  var ranks = [u32(0)], scratch = copy ranks
+  rank_down([F16.from_bits(0)], edit ranks, edit scratch)
+}
+END
+stet check "$folder/generic.stet"
