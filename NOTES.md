@@ -21,3 +21,4 @@
 5. Each index stays with its value.
 6. A value's rank is where the sort would put it.
 7. Sorting never touches the heap. It works in the buffers that I give it.
+8. Scratch space beyond the number of values is left alone.

@@ -37,17 +37,19 @@ pub spec fn sorted_places<T: Half>(values: [T], order: Order) -> [Int] {
 pub fn sort<T: Half>(edit values: [T], edit scratch: [T], order: Order = :ascending) {
   require scratch.size >= values.size
   tested claim is_moved(old values, values, sorted_places(old values, order))
+  claim identical(scratch[values.size..], (old scratch)[values.size..])
   tested claim never panics
   claim terminates
   claim never allocates
   claim never frees
 
+  edit space = scratch[..values.size]
   if values.size <= short.max_size {
     short.sort(edit values, order)
   } else if bare.min_size <= values.size <= tables.max_size {
-    bare.sort(edit values, edit scratch, order)
+    bare.sort(edit values, edit space, order)
   } else {
-    passes.sort(edit values, edit scratch, order)
+    passes.sort(edit values, edit space, order)
   }
 }
 
@@ -65,17 +67,21 @@ pub fn sort_with_indexes<T: Half, I: Plain>(
   require scratch.size >= values.size, index_scratch.size >= values.size
   tested claim is_moved(old values, values, sorted_places(old values, order))
   tested claim is_moved(old indexes, indexes, sorted_places(old values, order))
+  claim identical(scratch[values.size..], (old scratch)[values.size..])
+  claim identical(index_scratch[values.size..], (old index_scratch)[values.size..])
   tested claim never panics
   claim terminates
   claim never allocates
   claim never frees
 
+  edit space = scratch[..values.size]
+  edit index_space = index_scratch[..values.size]
   if values.size <= short.max_size {
-    short.sort_with_indexes(edit values, edit indexes, edit scratch, edit index_scratch, order)
+    short.sort_with_indexes(edit values, edit indexes, edit space, edit index_space, order)
   } else if carrying.min_size <= values.size <= tables.max_size {
-    carrying.sort(edit values, edit indexes, edit scratch, edit index_scratch, order)
+    carrying.sort(edit values, edit indexes, edit space, edit index_space, order)
   } else {
-    passes.sort_with_indexes(edit values, edit indexes, edit scratch, edit index_scratch, order)
+    passes.sort_with_indexes(edit values, edit indexes, edit space, edit index_space, order)
   }
 }
 
@@ -90,16 +96,18 @@ pub fn rank<T: Half, R: Rank>(
   require ranks.size == values.size, scratch.size >= values.size
   require values.size - 1 <= R.max_rank
   tested claim every i in 0..values.size { ranks[i].as_int() == sorted_places(values, order)[i] }
+  claim identical(scratch[values.size..], (old scratch)[values.size..])
   tested claim never panics
   claim terminates
   claim never allocates
   claim never frees
 
+  edit space = scratch[..values.size]
   if values.size <= short.max_size {
     short.rank(values, edit ranks, order)
   } else if ranking.min_size <= values.size <= R.max_rank {
-    ranking.rank(values, edit ranks, edit scratch, order)
+    ranking.rank(values, edit ranks, edit space, order)
   } else {
-    passes.rank(values, edit ranks, edit scratch, order)
+    passes.rank(values, edit ranks, edit space, order)
   }
 }

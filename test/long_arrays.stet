@@ -1,6 +1,6 @@
-// Compares each public call with the general form, which is proved, on arrays that are too long for
-// the tests' model. The sizes are those at which a call changes its method, and one of many
-// megabytes.
+// Compares each public call with the general form on arrays that are too long for the tests' model,
+// and checks that spare scratch space is left alone. The sizes are those at which a call changes
+// its method, and one of many megabytes.
 
 import half { BF16, F16 }
 import random
@@ -30,7 +30,10 @@ fn draw<T: Half>(shape: Shape, size: Size, from_number: fn(F64) -> T) -> List<T>
 
 fn agrees<T: Half + Equal>(input: [T], order: Order) -> Bool {
   positions = List.filled_by(input.size, at => u32(at))
+  (spare, spare_indexes) = ([T.from_bit_pattern(0x1234); 100], [u32(77); 100])
   var scratch = copy input, index_scratch = copy positions
+  scratch.extend(spare)
+  index_scratch.extend(spare_indexes)
   var sorted = copy input, sources = copy positions
   passes.sort_with_indexes(edit sorted, edit sources, edit scratch, edit index_scratch, order)
 
@@ -42,6 +45,8 @@ fn agrees<T: Half + Equal>(input: [T], order: Order) -> Bool {
     and carried == sorted
     and indexes == sources
     and sources.map(source => ranks[source]) == positions
+    and scratch[input.size..] == spare
+    and index_scratch[input.size..] == spare_indexes
 }
 
 fn main() -> u8 {
