@@ -126,6 +126,23 @@ test "sorting by one column and then another keeps the first order among ties" {
   expect rows == [3, 1, 2, 0]
 }
 
+// Its fields have different sizes, so it has padding too.
+data Row { id: u32, weight: F64, flag: u8 }
+
+fn row_for(at: Int) -> Row {
+  Row { id: u32(at), weight: F64(at) / 8.0, flag: u8.wrap(at) }
+}
+
+test "indexes that are records move whole, in each form of the sort" {
+  size = each(short.max_size, short.max_size + 1, carrying.min_size)
+  (input, order) = (draw_bits(:few_high_bytes, size, 1).map(F16.from_bits), each(Order.all))
+  var values = copy input, scratch = copy input
+  var rows = List.filled_by(size, row_for), row_scratch = List.filled(size, row_for(0))
+  sort_with_indexes(edit values, edit rows, edit scratch, edit row_scratch, order)
+  expect values == model.sorted(input, order)
+  expect rows == model.sorted_positions(input, order).map(row_for)
+}
+
 test "values that tie get consecutive ranks, in their input order" {
   values = [5.0, 0.0 / 0.0, 2.0, 5.0, 9.0].map(F16.from_f64)
   var ranks = [0; 5], scratch = [0; 5]

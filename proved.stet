@@ -101,8 +101,11 @@ pub proof fn ranks_are_plain_numbers(narrow: u32, wide: Int) {
   claim Rank.as_int(narrow) == narrow and Rank.as_int(wide) == wide
 }
 
+// An index with padding, and with a float, which `==` wouldn't compare bit for bit.
+data Record { id: u32, weight: F64, flag: u8 }
+
 // A generic function's claims are proved for the types that it's called with, so this calls each
-// one with both formats, and with both u32 and Int.
+// one with both formats, with both u32 and Int, and with indexes that are records.
 pub fn call_with_each_type(a: [F16], b: [BF16], order: Order) {
   call_each_function(a, order)
   call_each_function(b, order)
@@ -126,4 +129,8 @@ fn call_each_function<T: Half>(input: [T], order: Order) {
   var wide = List.filled(input.size, 0), wide_scratch = List.filled(input.size, 0)
   halfsort.sort_with_indexes(edit values, edit wide, edit scratch, edit wide_scratch, order)
   halfsort.rank(input, edit wide, edit wide_scratch, order)
+
+  var records = List.filled(input.size, Record { id: 0, weight: 0.0, flag: 0 })
+  var record_scratch = copy records
+  halfsort.sort_with_indexes(edit values, edit records, edit scratch, edit record_scratch, order)
 }
