@@ -2,6 +2,7 @@ import half { BF16, F16 }
 import random
 import sim
 import tasks
+import ./closed { BuiltIn }
 import ./mixes { Mix, draw_bits }
 import ./model { Decoded }
 
@@ -190,6 +191,37 @@ test "too few or too many ranks panic, and so does a short scratch buffer" {
   (rank_count, scratch_size) = each((2, 3), (4, 4), (3, 2))
   sim.allow_panics(1)
   expect tasks.isolated(() => try_rank(3, rank_count, scratch_size)) fails tasks.StopReport { .. }
+}
+
+// Stands in for u32, with a limit that a test can reach. Like u32, it panics on a larger number.
+const max_small_rank = ranking.min_size
+data SmallRank { number: Int } where 0 <= number <= max_small_rank
+
+SmallRank is BuiltIn
+
+SmallRank is Rank {
+  max_rank = max_small_rank
+  fn from_int(number: Int) -> SmallRank { SmallRank { number } }
+  fn as_int(self) -> Int { @number }
+}
+
+// The first value is the highest, and the rest tie.
+fn small_ranks(size: Size) -> List<Int> {
+  var values = zeros(size), ranks = List.filled(size, SmallRank { number: 0 }), scratch = copy ranks
+  values[0] = F16.from_f64(1.0)
+  rank(values, edit ranks, edit scratch)
+  ranks.map(place => place.number)
+}
+
+// With one more value than the highest rank, a count of them no longer fits, so the form changes.
+test "ranks can go up to their type's limit" {
+  size = max_small_rank + each(0, 1)
+  expect small_ranks(size) == List.filled_by(size, at => if at == 0 { size - 1 } else { at - 1 })
+}
+
+test "more values than their type has ranks for panic" {
+  sim.allow_panics(1)
+  expect tasks.isolated(() => small_ranks(max_small_rank + 2)) fails tasks.StopReport { .. }
 }
 
 test "a number can be rebuilt from its key" {

@@ -101,6 +101,13 @@ pub proof fn ranks_are_plain_numbers(narrow: u32, wide: Int) {
   claim Rank.as_int(narrow) == narrow and Rank.as_int(wide) == wide
 }
 
+// Ranks start at 0, so `rank` accepts 2^32 values with u32 ranks, and any number with Int ones.
+pub proof fn ranks_use_their_whole_type() {
+  claim max_rank<u32>() == u32.max_value() and max_rank<Int>() == Int.max_value()
+}
+
+spec fn max_rank<R: Rank>() -> Int { R.max_rank }
+
 // An index with padding, and with a float, which `==` wouldn't compare bit for bit.
 data Record { id: u32, weight: F64, flag: u8 }
 

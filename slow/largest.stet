@@ -1,0 +1,75 @@
+// Runs the public calls on either side of 2^32 values, where they change form and u32 ranks run
+// out. It needs 17 GB of memory and a few minutes, so the gate doesn't run it.
+//
+//     stet build slow/largest.stet -o tmp/largest && tmp/largest
+
+import half { F16 }
+import halfsort
+import tasks
+
+const limit = 1 << 32
+
+// The values cycle through the positive numbers from 0 up, whose bits are in numeric order.
+const period = 30_011
+
+fn cycling(size: Size) -> List<F16> { List.filled_by(size, at => F16.from_bits(u16(at % period))) }
+
+fn is_sorted_cycle(values: [F16]) -> Bool {
+  var start = 0
+  for bits in 0..period {
+    end = start + (values.size - bits).ceil_div(period)
+    if values[start..end].any(value => value.bits() != bits) { return false }
+    start = end
+  }
+
+  start == values.size
+}
+
+// A list of zeros takes no memory until it's written to.
+fn zeros(size: Size) -> List<F16> { List.filled(size, F16.from_bits(0)) }
+
+fn sorts(size: Size) -> Bool {
+  var values = cycling(size), scratch = zeros(size)
+  halfsort.sort(edit values, edit scratch)
+  is_sorted_cycle(values)
+}
+
+// Any larger index would take another 8 GB at least.
+fn sorts_with_empty_indexes(size: Size) -> Bool {
+  var values = cycling(size), scratch = zeros(size)
+  var indexes = List.filled(size, ()), index_scratch = List.filled(size, ())
+  halfsort.sort_with_indexes(edit values, edit indexes, edit scratch, edit index_scratch)
+  is_sorted_cycle(values)
+}
+
+// The first value is the highest, and the rest tie.
+fn ranks_as_u32(size: Size) -> Bool {
+  var values = zeros(size), ranks = List.filled(size, u32(0)), scratch = List.filled(size, u32(0))
+  values[0] = F16.from_f64(1.0)
+  halfsort.rank(values, edit ranks, edit scratch)
+  ranks[0] == size - 1 and every at in 1..size { ranks[at] == at - 1 }
+}
+
+fn refuses_u32_ranks(size: Size) -> Bool {
+  _ = tasks.isolated(() => ranks_as_u32(size)) catch tasks.StopReport(_) { return true }
+  false
+}
+
+fn report(what: Str, has_passed: Bool) -> Bool {
+  Console.print("{if has_passed { "passed" } else { "FAILED" }}: {what}")
+  has_passed
+}
+
+// Ranking exactly 2^32 values would take 32 GB, so halfsort.tests tries that on a smaller limit.
+fn main() -> u8 {
+  results = [
+    report("sort, 2^32 - 1 values", sorts(limit - 1)),
+    report("sort, 2^32 values", sorts(limit)),
+    report("sort_with_indexes, 2^32 - 1 values", sorts_with_empty_indexes(limit - 1)),
+    report("sort_with_indexes, 2^32 values", sorts_with_empty_indexes(limit)),
+    report("rank, 2^32 - 1 values", ranks_as_u32(limit - 1)),
+    report("rank refuses 2^32 + 1 values", refuses_u32_ranks(limit + 1)),
+  ]
+
+  if results.has(false) { 1 } else { 0 }
+}
