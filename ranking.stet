@@ -1,8 +1,11 @@
 // Ranks a long array without moving it. The scratch space has room to count every key, and a
 // value's rank is the number of lower keys plus the number of earlier values with the same one.
 
-import ./keys { Half, Order }
+part proofs/ranking
+
+import ./keys { Half, Order, keys_of }
 import ./rank_types { Rank }
+import ./stable { count_below, place, places }
 import ./tables { read_ahead }
 
 // The array is worked through in this many parts side by side, each with its own table, so that in
@@ -20,56 +23,172 @@ pub const min_size = part_count * table_size
 // With 256 or fewer, the compiler would unroll a whole block, which runs at half the speed.
 const block_size = 512
 
+// The values are swept twice, and both times each one adds 1 to its key's slot in its part's table.
+// The slots start as zeros when counting, and as each key's first rank when ranking.
+type Sweep = counting | ranking
+
 pub simd fn rank<T: Half, R: Rank>(values: [T], edit ranks: [R], edit scratch: [R], order: Order) {
   require ranks.size == values.size, values.size <= R.max_rank, scratch.size >= min_size
+  claim every i in 0..values.size { ranks[i].as_int() == places(keys_of(values, order))[i] }
+  claim never panics
 
   edit slots = scratch[..min_size]
   slots.fill(R.from_int(0))
-  for_each_slot(values, order, (_, slot, _) => {
-    slots[slot] = R.from_int(slots[slot].as_int() + 1)
-  })
+  proof zeros_are_ready(slots, keys_of(values, order))
+  run_sweep(:counting, values, edit slots, edit ranks, order)
+  counts_to_starts(edit slots, proof_only(keys_of(values, order)))
+  run_sweep(:ranking, values, edit slots, edit ranks, order)
+}
+
+inline fn counts_to_starts<R: Rank>(edit slots: [R], all_keys: ProofOnly<List<Int>>) {
+  spec size = all_keys.size
+
+  require slots.size == min_size
+  proved require size <= R.max_rank, all_keys.all(key => key >= 0)
+  proved require are_slots_at(slots, :counting, all_keys, part_ends(size))
+  claim are_slots_at(slots, :ranking, all_keys, part_starts(size))
+  claim never panics
 
   var start = 0
   for key in 0..key_count {
+    invariant start == count_below(all_keys, key)
+    invariant are_starts_up_to(slots, all_keys, key, 0)
+
     for part in 0..part_count {
+      invariant start == tally(:ranking, all_keys, key, 0, part_start(size, part))
+      invariant are_starts_up_to(slots, all_keys, key, part)
+
+      spec before = slots
       count = slots[part * table_size + key].as_int()
+      proof next_start(slots, all_keys, key, part)
       slots[part * table_size + key] = R.from_int(start)
+      proof start_is_written(before, slots, all_keys, key, part)
       start += count
     }
-  }
 
-  for_each_slot(values, order, (at, slot, is_first) => {
-    if is_first { ranks.prefetch(at + 256) }
-    next = slots[slot]
-    ranks[at] = next
-    slots[slot] = R.from_int(next.as_int() + 1)
-  })
+    proof next_key(slots, all_keys, key)
+  }
 }
 
-// Calls `visit(at, slot, is_first)` for each value, where `slot` is its key's place in its part's
-// table. Each part's values are visited in order. `is_first` marks a few of each cache line.
-inline fn for_each_slot<T: Half>(values: [T], order: Order, visit: fn(Int, Int, Bool)) {
+// Visits each part's values in order.
+inline fn run_sweep<T: Half, R: Rank>(
+  sweep: Sweep,
+  values: [T],
+  edit slots: [R],
+  edit ranks: [R],
+  order: Order,
+) {
+  spec all_keys = keys_of(values, order)
+
+  require slots.size == min_size, ranks.size == values.size, values.size <= R.max_rank
+  proved require are_slots_at(slots, sweep, all_keys, part_starts(values.size))
+  claim are_slots_at(slots, sweep, all_keys, part_ends(values.size))
+  claim if sweep is :ranking {
+    every i in 0..values.size { ranks[i].as_int() == place(all_keys, i) }
+  }
+
+  claim never panics
+
   // The last part also has whatever is left over.
   part_size = values.size / (part_count * block_size) * block_size
   var blocks = [[u16(0); block_size]; part_count]
-  for at in 0..part_size by block_size {
+  spec var next = part_starts(values.size)
+  proof sweep_begins(slots, ranks, sweep, all_keys)
+  for index in 0..part_size / block_size {
+    invariant is_swept_to(slots, ranks, sweep, all_keys, next)
+    invariant are_all_at(next, values.size, index * block_size, 0, 0)
+
+    at = index * block_size
     for part in 0..part_count {
+      invariant are_loaded(blocks, all_keys, at, part)
+
+      prove part * part_size == part_start(values.size, part)
       block = values[part * part_size + at..][..block_size]
-      for k in 0..block_size { blocks[part][k] = keys.key(block[k], order) }
+      for k in 0..block_size {
+        invariant are_loaded(blocks, all_keys, at, part)
+        invariant every i in 0..k {
+          blocks[part][i] == all_keys[part_start(values.size, part) + at + i]
+        }
+
+        blocks[part][k] = keys.key(block[k], order)
+      }
     }
 
     for group in 0..block_size / 4 {
+      invariant is_swept_to(slots, ranks, sweep, all_keys, next)
+      invariant are_all_at(next, values.size, at + 4 * group, 0, 0)
+
       values.prefetch(group % part_count * part_size + at + 4 * group + read_ahead)
       for part in 0..part_count {
+        invariant is_swept_to(slots, ranks, sweep, all_keys, next)
+        invariant are_all_at(next, values.size, at + 4 * group, part, 0)
+
+        prove part * part_size == part_start(values.size, part)
         for k in 0..4 {
+          invariant is_swept_to(slots, ranks, sweep, all_keys, next)
+          invariant are_all_at(next, values.size, at + 4 * group, part, k)
+
           i = 4 * group + k
-          visit(part * part_size + at + i, part * table_size + blocks[part][i], k == 0)
+          from = part * part_size + at + i
+          if sweep is :ranking and k == 0 { ranks.prefetch(from + 256) }
+          visit(
+            sweep,
+            from,
+            blocks[part][i],
+            part,
+            edit slots,
+            edit ranks,
+            proof_only(all_keys),
+            proof_only(next),
+          )
+          spec next = next.with_item_at(part, from + 1)
         }
       }
     }
   }
 
-  for at in part_count * part_size..values.size {
-    visit(at, (part_count - 1) * table_size + keys.key(values[at], order), false)
+  for from in part_count * part_size..values.size {
+    invariant is_swept_to(slots, ranks, sweep, all_keys, next)
+    invariant next == [part_size, 2 * part_size, 3 * part_size, from]
+
+    key = keys.key(values[from], order)
+    visit(
+      sweep,
+      from,
+      key,
+      part_count - 1,
+      edit slots,
+      edit ranks,
+      proof_only(all_keys),
+      proof_only(next),
+    )
+    spec next = next.with_item_at(part_count - 1, from + 1)
   }
+
+  proof sweep_ends(slots, ranks, sweep, all_keys, next)
+}
+
+// Counts the value at `at`, which is the next one of its part.
+inline fn visit<R: Rank>(
+  sweep: Sweep,
+  at: Int,
+  key: u16,
+  part: Int,
+  edit slots: [R],
+  edit ranks: [R],
+  all_keys: ProofOnly<List<Int>>,
+  next: ProofOnly<List<Int>>,
+) {
+  proved require is_swept_to(slots, ranks, sweep, all_keys, next), all_keys.size <= R.max_rank
+  proved require 0 <= part < part_count and next.size == part_count and at == next[part]
+  proved require 0 <= at < part_start(all_keys.size, part + 1) and key == all_keys[at]
+  claim is_swept_to(slots, ranks, sweep, all_keys, next.with_item_at(part, at + 1))
+  claim never panics
+
+  slot = part * table_size + key
+  proof tally_steps(sweep, all_keys, part_start(all_keys.size, part), at)
+  prove slot / table_size == part and slot % table_size == key
+  count = slots[slot]
+  if sweep is :ranking { ranks[at] = count }
+  slots[slot] = R.from_int(count.as_int() + 1)
 }
