@@ -103,6 +103,6 @@ fn bucket_starts(counts: Counts) -> Counts {
   starts
 }
 
-spec fn digits_of<T: Exact>(items: [T], digit_of: fn(T) -> u8) -> [Int] {
+pub spec fn digits_of<T: Exact>(items: [T], digit_of: fn(T) -> u8) -> [Int] {
   items.map(item => Int(digit_of(item)))
 }

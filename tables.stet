@@ -1,5 +1,10 @@
 // Counts and places the items of a long array by a byte-wide digit, with tables of 32-bit numbers.
 
+part proofs/tables
+
+import ./buckets { digits_of, is_ready_for }
+import ./stable { count_below, places }
+
 // The longest array whose positions fit in a Table.
 pub const max_size = 0xffff_ffff
 
@@ -9,6 +14,24 @@ pub type Table = [u32; 256]
 // The size of each of several tables that take turns. The spare cache line keeps them from
 // competing for the same places in the cache.
 pub const padded_size = 256 + 16
+
+pub spec fn are_counts_of(counts: Table, digits: [Int]) -> Bool {
+  every digit in 0..256 { counts[digit] == digits.count_of(digit) }
+}
+
+// The sum of the counts of the digits below this one.
+pub spec fn sum_below(counts: Table, digit: Int) -> Int {
+  require 0 <= digit <= 256
+
+  counts[..digit].sum()
+}
+
+// A digit's count, over all of the tables that take turns.
+pub spec fn total_of<n>(tables: [[u32; padded_size]; n], digit: Int) -> Int {
+  require 0 <= digit < 256
+
+  tables.sum(table => Int(table[digit]))
+}
 
 // How far ahead to ask for the input, in items.
 pub const read_ahead = 1024
@@ -22,40 +45,83 @@ const margin = 64
 // Returns how many items have each digit. It takes turns among `n` tables, so that in a run of
 // similar values one increment doesn't have to wait for the one before it.
 pub inline fn count<T: Plain, n>(items: [T], digit_of: fn(T) -> u8) -> Table {
+  spec all_digits = digits_of(items, digit_of)
+
   require items.size <= max_size, n > 0
+  claim are_counts_of(result, all_digits)
+  claim never panics
 
   var tables = [[u32(0); padded_size]; n], digits = [u8(0); block_size]
   for index in 0..items.size.ceil_div(block_size) {
+    invariant have_counted(tables, all_digits, min(index * block_size, items.size))
+
     at = index * block_size
     block = items[at..min(at + block_size, items.size)]
-    for k in 0..block.size { digits[k] = digit_of(block[k]) }
+    for k in 0..block.size {
+      invariant every i in 0..k { digits[i] == all_digits[at + i] }
+
+      digits[k] = digit_of(block[k])
+    }
+
     if steady_count(digits[..block.size]) is some(steady) {
       for line in 0..block_size / 32 { items.prefetch(at + 32 * line + 2 * read_ahead) }
-      tables[0][digits[0]] += u32(steady)
-      tables[0][0xff] += u32(block.size - steady)
+      proof steady_block(all_digits, at, digits[..block.size])
+      add(edit tables, 0, digits[0], u32(steady))
+      add(edit tables, 0, 0xff, u32(block.size - steady))
       continue
     }
 
     for group in 0..block.size / 16 {
+      invariant have_counted(tables, all_digits, at + 16 * group)
+
       items.prefetch(at + 16 * group + read_ahead)
-      for k in 0..16 { tables[k % n][digits[16 * group + k]] += 1 }
+      for k in 0..16 {
+        invariant have_counted(tables, all_digits, at + 16 * group + k)
+
+        proof stable.one_more(all_digits, at + 16 * group + k)
+        add(edit tables, k % n, digits[16 * group + k], 1)
+      }
     }
 
-    for k in block.size / 16 * 16..block.size { tables[0][digits[k]] += 1 }
+    for k in block.size / 16 * 16..block.size {
+      invariant have_counted(tables, all_digits, at + k)
+
+      proof stable.one_more(all_digits, at + k)
+      add(edit tables, 0, digits[k], 1)
+    }
   }
 
   total(tables)
+}
+
+// Adds to a digit's count, in the table whose turn it is.
+pub inline fn add<n>(edit tables: [[u32; padded_size]; n], turn: Int, digit: u8, amount: u32) {
+  proved require 0 <= turn < n and total_of(tables, digit) + amount <= max_size
+  claim every d in 0..256 {
+    total_of(tables, d) == total_of(old tables, d) + if d == digit { amount } else { 0 }
+  }
+
+  claim never panics
+
+  tables[turn][digit] += amount
 }
 
 // In slowly changing data, a whole block often has one digit, apart from the NaNs' 0xff. If this
 // one does, returns how many have that digit, which vectors can count.
 inline fn steady_count(digits: [u8]) -> Size? {
   require 1 <= digits.size <= block_size
+  claim if result is some(steady) { is_steady(digits) and steady == digits.count_of(digits[0]) }
+  claim never panics
 
   first = digits[0]
   if digits[digits.size / 2] != first or digits[digits.size - 1] != first { return none }
   var steady: u16 = 0, others: u8 = 0
-  for digit in digits {
+  for at, digit in digits {
+    invariant steady == digits[..at].count_of(first)
+    invariant if others == 0 {
+      every i in 0..at { digits[i] == first or digits[i] == 0xff }
+    }
+
     steady += u16(digit == first)
     others |= u8((digit != first) & (digit != 0xff))
   }
@@ -64,17 +130,40 @@ inline fn steady_count(digits: [u8]) -> Size? {
 }
 
 pub inline fn total<n>(tables: [[u32; padded_size]; n]) -> Table {
+  proved require every d in 0..256 { total_of(tables, d) <= max_size }
+  claim every d in 0..256 { result[d] == total_of(tables, d) }
+  claim never panics
+
   var counts = [u32(0); 256]
   for digit in 0..256 {
-    for table in 0..n { counts[digit] += tables[table][digit] }
+    invariant every d in 0..256 {
+      counts[d] == if d < digit { total_of(tables, d) } else { 0 }
+    }
+
+    for turn in 0..n {
+      invariant every d in 0..256 {
+        d == digit or counts[d] == if d < digit { total_of(tables, d) } else { 0 }
+      }
+
+      invariant counts[digit] == tables[..turn].sum(table => Int(table[digit]))
+
+      counts[digit] += tables[turn][digit]
+    }
   }
 
   counts
 }
 
-pub inline fn starts_of(counts: Table) -> Table {
+inline fn starts_of(counts: Table) -> Table {
+  proved require sum_below(counts, 256) <= max_size
+  claim every d in 0..256 { result[d] == sum_below(counts, d) }
+  claim never panics
+
   var starts = [u32(0); 256], sum: u32 = 0
   for digit in 0..256 {
+    invariant sum == sum_below(counts, digit)
+    invariant every d in 0..digit { starts[d] == sum_below(counts, d) }
+
     starts[digit] = sum
     sum += counts[digit]
   }
@@ -92,24 +181,40 @@ pub inline fn distribute<T: Plain>(
   digit_of: fn(T) -> u8,
   put: fn(Int, Int, Bool),
 ) {
-  require items.size <= max_size
+  spec all_digits = digits_of(items, digit_of)
 
+  require items.size <= max_size
+  proved require are_counts_of(counts, all_digits)
+
+  proof counts_add_up(counts, all_digits)
   var next = starts_of(counts), digits = [u8(0); margin + block_size], repeats = [u8(0); block_size]
+  proof starts_are_ready(next, all_digits)
   for start in 0..items.size.ceil_div(block_size) {
+    invariant is_ready(next, all_digits, min(start * block_size, items.size))
+
     at = start * block_size
     block = items[at..min(at + block_size, items.size)]
-    for k in 0..block.size { digits[margin + k] = digit_of(block[k]) }
-    for row in 0..block.size.ceil_div(32) {
-      for k in 0..32 {
-        repeats[32 * row + k] = repeats_before(digits, margin + 32 * row + k, k % 4)
-      }
+    for k in 0..block.size {
+      invariant every i in 0..k { digits[margin + i] == all_digits[at + i] }
+
+      digits[margin + k] = digit_of(block[k])
     }
 
+    note_repeats(digits, block.size, edit repeats)
     for group in 0..block.size / 8 {
+      invariant is_ready(next, all_digits, at + 8 * group)
+
       items.prefetch(at + 8 * group + read_ahead)
       for half in 0..2 {
+        invariant is_ready(next, all_digits, at + 8 * group + 4 * half)
+
         k = 8 * group + 4 * half
+        proof four_places(next, all_digits, at + k, digits[margin..], k)
+        spec before = next
         (a, b, c, d) = take_four(edit next, digits[margin..], repeats, k, items.size)
+        proof four_are_taken(before, next, all_digits, at + k, digits[margin..], k)
+        prove a == places(all_digits)[at + k] and b == places(all_digits)[at + k + 1]
+        prove c == places(all_digits)[at + k + 2] and d == places(all_digits)[at + k + 3]
         put(at + k, a, half == 0)
         put(at + k + 1, b, false)
         put(at + k + 2, c, false)
@@ -118,8 +223,35 @@ pub inline fn distribute<T: Plain>(
     }
 
     for k in block.size / 8 * 8..block.size {
-      put(at + k, next[digits[margin + k]], false)
-      next[digits[margin + k]] += 1
+      invariant is_ready(next, all_digits, at + k)
+
+      digit = digits[margin + k]
+      proof one_place(next, all_digits, at + k)
+      spec before = next
+      put(at + k, next[digit], false)
+      next[digit] += 1
+      proof one_is_taken(before, next, all_digits, at + k)
+    }
+  }
+}
+
+// Notes, for each of a block's digits, how many of the earlier ones in its four are equal to it.
+inline fn note_repeats(
+  digits: [u8; margin + block_size],
+  size: Size,
+  edit repeats: [u8; block_size],
+) {
+  require size <= block_size
+  claim every i in 0..size { repeats[i] == repeats_at(digits[margin..], i) }
+  claim never panics
+
+  for row in 0..size.ceil_div(32) {
+    invariant every i in 0..32 * row { repeats[i] == repeats_at(digits[margin..], i) }
+
+    for k in 0..32 {
+      invariant every i in 0..32 * row + k { repeats[i] == repeats_at(digits[margin..], i) }
+
+      repeats[32 * row + k] = repeats_before(digits, margin + 32 * row + k, k % 4)
     }
   }
 }
@@ -140,7 +272,24 @@ inline fn take_four(
   at: Int,
   size: Size,
 ) -> (Int, Int, Int, Int) {
+  proved require 0 <= at
+    and at % 4 == 0
+    and at + 4 <= min(digits.size, repeats.size)
+    and every i in at..at + 4 {
+      repeats[i] == repeats_at(digits, i) and next_free(next, digits, i) < size
+    }
+
+  proved require size <= max_size
+  claim result.0 == next_free(old next, digits, at)
+    and result.1 == next_free(old next, digits, at + 1)
+  claim result.2 == next_free(old next, digits, at + 2)
+    and result.3 == next_free(old next, digits, at + 3)
+  claim has_taken_four(old next, next, digits, at)
+  claim never panics
+
   (a, b, c, d) = (digits[at], digits[at + 1], digits[at + 2], digits[at + 3])
+  prove repeats[at + 1] == Int(a == b) and repeats[at + 2] == Int(a == c) + Int(b == c)
+  prove repeats[at + 3] == Int(a == d) + Int(b == d) + Int(c == d)
   first = position(Int(next[a]), size)
   second = position(Int(next[b]) + repeats[at + 1], size)
   third = position(Int(next[c]) + repeats[at + 2], size)

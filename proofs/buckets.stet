@@ -3,7 +3,7 @@
 part of buckets
 
 // `next` has each bucket's first free position, once the items before `at` have been placed.
-spec fn is_ready_for(next: [Int], digits: [Int], at: Int) -> Bool {
+pub spec fn is_ready_for(next: [Int], digits: [Int], at: Int) -> Bool {
   next.size == 256
     and 0 <= at <= digits.size
     and every d in 0..256 { next[d] == count_below(digits, d) + digits[..at].count_of(d) }
@@ -24,7 +24,7 @@ proof fn starts_are_ready(counts: Counts, starts: Counts, digits: [Int]) {
   prove every d in 0..256 { starts[d] == count_below(digits, d) }
 }
 
-proof fn one_step(next: [Int], digits: [Int], at: Int) {
+pub proof fn one_step(next: [Int], digits: [Int], at: Int) {
   require is_ready_for(next, digits, at), at < digits.size, 0 <= digits[at] < 256
   claim next[digits[at]] == place(digits, at)
   claim is_ready_for(taken(next, digits[at]), digits, at + 1)

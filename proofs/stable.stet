@@ -6,6 +6,13 @@ pub proof fn next_bucket(keys: [Int], key: Int) {
   claim count_below(keys, key + 1) == count_below(keys, key) + keys.count_of(key)
 }
 
+pub proof fn one_more(keys: [Int], at: Int) {
+  require 0 <= at < keys.size
+  claim every key: Int {
+    keys[..at + 1].count_of(key) == keys[..at].count_of(key) + Int(key == keys[at])
+  }
+}
+
 proof fn earlier_has_lower_place(keys: [Int], i: Int, j: Int) {
   require 0 <= i < keys.size, 0 <= j < keys.size, goes_before(keys, i, j)
   claim place(keys, i) < place(keys, j)
