@@ -60,6 +60,15 @@ pub inline fn after_steps<T: Half>(lowest: T, steps: u8) -> T {
   T.from_bit_pattern(lowest.bit_pattern() ^ u16(steps))
 }
 
+// A number can be rebuilt from its key's low byte and the lowest number with the same high byte.
+pub proof fn steps_are_low_bytes<T: Half>(value: T, order: Order) {
+  require key(value, order) != nan_key
+
+  spec lowest = number_with<T>(key(value, order) & 0xff00, order)
+  claim steps_from(lowest, value) == digit(value, :low, order)
+  claim identical(after_steps(lowest, digit(value, :low, order)), value)
+}
+
 // Which byte of the key a pass sorts by.
 pub type Byte = low | high
 

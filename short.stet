@@ -3,6 +3,7 @@
 
 import ./keys { Half, Order }
 import ./rank_types { Rank }
+import ./stable { is_moved, places }
 
 pub const max_size = 256
 
@@ -59,6 +60,9 @@ pub simd fn move_by_low_byte<T: Half, I: Plain>(
 ) {
   require values.size <= max_size, indexes.size == values.size
   require out.size == values.size, out_indexes.size == values.size
+  claim is_moved(values, out, places(keys.digits_of(values, :low, order)))
+  claim is_moved(indexes, out_indexes, places(keys.digits_of(values, :low, order)))
+  claim never panics
 
   digits = digits_of(values, order)
   distribute<1>(

@@ -32,6 +32,21 @@ pub spec fn is_moved<T: Exact>(before: [T], after: [T], positions: [Int]) -> Boo
   }
 }
 
+// The same, for just the first `count` items.
+pub spec fn is_moved_up_to<T: Exact>(
+  before: [T],
+  after: [T],
+  positions: [Int],
+  count: Int,
+) -> Bool {
+  0 <= count <= positions.size
+    and before.size == positions.size
+    and after.size == positions.size
+    and every i in 0..count {
+      0 <= positions[i] < after.size and identical(after[positions[i]], before[i])
+    }
+}
+
 pub spec fn goes_before(keys: [Int], i: Int, j: Int) -> Bool {
   require 0 <= i < keys.size, 0 <= j < keys.size
 

@@ -13,6 +13,23 @@ pub proof fn one_more(keys: [Int], at: Int) {
   }
 }
 
+pub proof fn place_is_among_ties(keys: [Int], i: Int) {
+  require 0 <= i < keys.size
+  claim count_below(keys, keys[i]) <= places(keys)[i] < count_below(keys, keys[i] + 1)
+
+  next_bucket(keys, keys[i])
+  prove keys == keys[..i] + [keys[i]] + keys[i + 1..]
+}
+
+// The items whose keys are below a limit take all of the first places.
+pub proof fn places_split_at(keys: [Int], limit: Int) {
+  claim every i in 0..keys.size {
+    (keys[i] < limit) == (places(keys)[i] < count_below(keys, limit))
+  } by {
+    place_is_among_ties(keys, i)
+  }
+}
+
 proof fn earlier_has_lower_place(keys: [Int], i: Int, j: Int) {
   require 0 <= i < keys.size, 0 <= j < keys.size, goes_before(keys, i, j)
   claim place(keys, i) < place(keys, j)
