@@ -65,11 +65,11 @@ pub fn sort_with_indexes<T: Half, I: Plain>(
 ) {
   require indexes.size == values.size
   require scratch.size >= values.size, index_scratch.size >= values.size
-  tested claim is_moved(old values, values, sorted_places(old values, order))
-  tested claim is_moved(old indexes, indexes, sorted_places(old values, order))
+  claim is_moved(old values, values, sorted_places(old values, order))
+  claim is_moved(old indexes, indexes, sorted_places(old values, order))
   claim identical(scratch[values.size..], (old scratch)[values.size..])
   claim identical(index_scratch[values.size..], (old index_scratch)[values.size..])
-  tested claim never panics
+  claim never panics
   claim terminates
   claim never allocates
   claim never frees
@@ -95,9 +95,9 @@ pub fn rank<T: Half, R: Rank>(
 ) {
   require ranks.size == values.size, scratch.size >= values.size
   require values.size - 1 <= R.max_rank
-  tested claim every i in 0..values.size { ranks[i].as_int() == sorted_places(values, order)[i] }
+  claim every i in 0..values.size { ranks[i].as_int() == sorted_places(values, order)[i] }
   claim identical(scratch[values.size..], (old scratch)[values.size..])
-  tested claim never panics
+  claim never panics
   claim terminates
   claim never allocates
   claim never frees

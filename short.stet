@@ -1,9 +1,13 @@
 // The two passes for an array whose positions fit in a byte. Its counts fit in bytes too, so a
 // table of them is only a few vectors, and takes very little time to clear and add up.
 
-import ./keys { Half, Order }
+part proofs/short
+
+import ./keys { Half, Order, keys_of }
 import ./rank_types { Rank }
-import ./stable { is_moved, places }
+import ./stable {
+  count_below, is_moved, is_moved_up_to, next_place, places, places_are_stable_order,
+}
 
 pub const max_size = 256
 
@@ -15,12 +19,27 @@ const lane_count = 16
 type GroupCount = Int where 0 <= it <= max_size / group_size
 
 pub simd fn sort<T: Half>(edit values: [T], order: Order) {
+  spec all_keys = keys_of(old values, order)
+
   require values.size <= max_size
+  claim is_moved(old values, values, places(all_keys))
+  claim never panics
 
   var input = [T.from_bit_pattern(0); max_size]
   input[..values.size].copy_from(values)
   size = values.size
-  place_each(digits_of(values, order), size, (from, to) => { values[to] = input[from] })
+  proof places_are_stable_order(all_keys)
+  spec var done = 0
+  place_each(digits_of(values, order), size, (turn, from, to) => {
+    invariant is_moved_by_turn(old values, values, all_keys, done)
+
+    prove turn == done and is_turn(all_keys, turn, from, to)
+    if to < size { values[to] = input[from] }
+    spec done += 1
+  })
+
+  prove done == padded_size(size)
+  proof every_item_has_a_turn(all_keys)
 }
 
 pub simd fn sort_with_indexes<T: Half, I: Plain>(
@@ -30,24 +49,58 @@ pub simd fn sort_with_indexes<T: Half, I: Plain>(
   edit index_scratch: [I],
   order: Order,
 ) {
+  spec all_keys = keys_of(old values, order)
+
   require values.size <= max_size, indexes.size == values.size
   require scratch.size >= values.size, index_scratch.size >= values.size
+  claim is_moved(old values, values, places(all_keys))
+  claim is_moved(old indexes, indexes, places(all_keys))
+  claim never panics
 
   size = values.size
   edit input = scratch[..size]
   edit input_indexes = index_scratch[..size]
   input.copy_from(values)
   input_indexes.copy_from(indexes)
-  place_each(digits_of(values, order), size, (from, to) => {
-    values[to] = input[from]
-    indexes[to] = input_indexes[from]
+  proof places_are_stable_order(all_keys)
+  spec var done = 0
+  place_each(digits_of(values, order), size, (turn, from, to) => {
+    invariant is_moved_by_turn(old values, values, all_keys, done)
+    invariant is_moved_by_turn(old indexes, indexes, all_keys, done)
+
+    prove turn == done and is_turn(all_keys, turn, from, to)
+    if to < size {
+      values[to] = input[from]
+      indexes[to] = input_indexes[from]
+    }
+
+    spec done += 1
   })
+
+  prove done == padded_size(size)
+  proof every_item_has_a_turn(all_keys)
 }
 
 pub simd fn rank<T: Half, R: Rank>(values: [T], edit ranks: [R], order: Order) {
-  require values.size <= max_size, ranks.size == values.size
+  spec all_keys = keys_of(values, order)
 
-  place_each(digits_of(values, order), values.size, (from, to) => { ranks[from] = R.from_int(to) })
+  require values.size <= max_size, ranks.size == values.size
+  claim every i in 0..values.size { ranks[i].as_int() == places(all_keys)[i] }
+  claim never panics
+
+  spec var done = 0
+  place_each(digits_of(values, order), values.size, (turn, from, to) => {
+    invariant every i in 0..values.size {
+      if turns(all_keys)[i] < done { ranks[i].as_int() == places(all_keys)[i] }
+    }
+
+    prove turn == done and is_turn(all_keys, turn, from, to)
+    if to < values.size { ranks[from] = R.from_int(to) }
+    spec done += 1
+  })
+
+  prove done == padded_size(values.size)
+  proof every_item_has_a_turn(all_keys)
 }
 
 // The second pass for a small bucket of a long array, whose keys all have the same high byte.
@@ -58,40 +111,78 @@ pub simd fn move_by_low_byte<T: Half, I: Plain>(
   edit out_indexes: [I],
   order: Order,
 ) {
+  spec lows = keys.digits_of(values, :low, order)
+
   require values.size <= max_size, indexes.size == values.size
   require out.size == values.size, out_indexes.size == values.size
-  claim is_moved(values, out, places(keys.digits_of(values, :low, order)))
-  claim is_moved(indexes, out_indexes, places(keys.digits_of(values, :low, order)))
+  claim is_moved(values, out, places(lows)) and is_moved(indexes, out_indexes, places(lows))
   claim never panics
 
   digits = digits_of(values, order)
+  spec padded = padded_lows(keys_of(values, order))
+  proof places_are_stable_order(lows)
+  proof stable.padding_stays_last(lows, padded, 0xff)
+  spec var done = 0
   distribute<1>(
     values.size.ceil_div(group_size),
+    digits.low_bytes(),
     at => digits.lows[at],
-    (from, to) => {
+    (_, from, to) => {
+      invariant done >= 0
+      invariant is_moved_up_to(values, out, places(lows), min(done, values.size))
+      invariant is_moved_up_to(indexes, out_indexes, places(lows), min(done, values.size))
+
+      prove from == done and to == places(padded)[from]
       if from < values.size {
         out[to] = values[from]
         out_indexes[to] = indexes[from]
       }
+
+      spec done += 1
     },
   )
+
+  prove done == padded_size(values.size)
 }
 
 // The bytes of each key, as slots in a Table. The low byte of each of `highs` is its position.
-type Digits { lows: [u8; max_size + group_size], highs: [u16; max_size + group_size] }
+type Digits {
+  lows: [u8; max_size + group_size],
+  highs: [u16; max_size + group_size],
+  all_keys: ProofOnly<List<Int>>,
+}
 
 inline fn digits_of<T: Half>(values: [T], order: Order) -> Digits {
-  require values.size <= max_size
+  spec all_keys = keys_of(values, order)
 
-  var digits = Digits { lows: [0; max_size + group_size], highs: [0; max_size + group_size] }
+  require values.size <= max_size
+  claim result.all_keys == all_keys and result.are_set(all_keys, values.size + group_size)
+  claim never panics
+
+  var digits = Digits {
+    lows: [0; max_size + group_size],
+    highs: [0; max_size + group_size],
+    all_keys: proof_only(all_keys),
+  }
+
   size = values.size
   if size < lane_count {
-    for at, value in values { digits.set(at, keys.key(value, order)) }
+    for at, value in values {
+      invariant digits.are_set(all_keys, at)
+
+      digits.set(at, keys.key(value, order))
+    }
   } else {
     for row in 0..size.ceil_div(lane_count) {
+      invariant digits.are_set(all_keys, min(row * lane_count, size))
+
       // The last row overlaps the one before it.
       at = min(row * lane_count, size - lane_count)
-      for k in 0..lane_count { digits.set(at + k, keys.key(values[at + k], order)) }
+      for k in 0..lane_count {
+        invariant digits.are_set(all_keys, at + k)
+
+        digits.set(at + k, keys.key(values[at + k], order))
+      }
     }
   }
 
@@ -103,63 +194,183 @@ inline fn digits_of<T: Half>(values: [T], order: Order) -> Digits {
 
 inline fn Digits.set(edit self, at: Int, key: u16) {
   require 0 <= at < max_size
+  claim every i in 0..max_size {
+    if i == at {
+      digit_in(@lows[i]) == key % 256
+        and digit_in(@highs[i] / 256) == key / 256
+        and @highs[i] % 256 == i
+    } else {
+      @lows[i] == (old @lows)[i] and @highs[i] == (old @highs)[i]
+    }
+  }
+
+  claim never panics
 
   // This rotates both bytes right by three bits.
   slots = ((key >> 3) & 0x1f1f) | ((key & 0x0707) << 5)
+  prove digit_in(slots & 0xff) == key % 256 and digit_in(slots >> 8) == key / 256 by bits
   @lows[at] = u8(slots & 0xff)
   @highs[at] = (slots & 0xff00) | u16(at)
 }
 
-// Calls `put(from, to)` for each item, where `to` is its position once it's sorted.
-inline fn place_each(digits: Digits, size: Size, put: fn(Int, Int)) {
+// Calls `put(turn, from, to)` for each item, where `turn` counts the calls, and `to` is the item's
+// position once it's sorted. It does so for the padding too, and then `to` is `size` or more.
+inline fn place_each(digits: Digits, size: Size, put: fn(Int, Int, Int)) {
+  spec all_keys = digits.all_keys
+
   require size <= max_size
+  proved require size == all_keys.size and digits.are_set(all_keys, size + group_size)
 
   groups = size.ceil_div(group_size)
   var halfway = [u8(0); 2 * max_size]
-  distribute<1>(
-    groups,
-    at => digits.lows[at],
-    (at, to) => halfway.store_le16(2 * to, digits.highs[at]),
-  )
+  first_pass(digits, groups, edit halfway)
 
   // Real data crowds into a few high bytes.
   distribute<4>(
     groups,
+    high_bytes(halfway, size),
     at => halfway[2 * at + 1],
-    (at, to) => {
-      if to < size { put(halfway[2 * at], to) }
+    (turn, at, to) => {
+      prove 0 <= turn < padded_size(size) and at == item_at(padded_size(size), 4, turn)
+      proof second_pass_turn(halfway, all_keys, turn, at, to)
+      put(turn, halfway[2 * at], to)
     },
   )
 }
 
-// One stable pass, which calls `put(from, to)` for each item. It works through several parts of the
-// array side by side, each with its own table, so that equal digits needn't wait for each other.
-inline fn distribute<parts>(groups: GroupCount, slot_at: fn(Int) -> u8, put: fn(Int, Int)) {
-  step = group_size / parts
-  var tables = [[u8(0); 256]; parts], earlier = [u8(0); max_size]
+inline fn first_pass(digits: Digits, groups: GroupCount, edit halfway: [u8; 2 * max_size]) {
+  spec all_keys = digits.all_keys
+  spec lows = padded_lows(all_keys)
 
-  // Noting how many came before each item leaves the second loop with no table to update.
+  proved require group_size * groups == padded_size(all_keys.size)
+    and digits.are_set(all_keys, all_keys.size + group_size)
+  claim is_halfway(halfway, all_keys)
+  claim never panics
+
+  proof places_are_stable_order(lows)
+  spec var done = 0
+  distribute<1>(
+    groups,
+    digits.low_bytes(),
+    at => digits.lows[at],
+    (_, at, to) => {
+      invariant 0 <= done <= lows.size
+      invariant every i in 0..done {
+        halfway[2 * places(lows)[i]] == digits.highs[i] % 256
+          and halfway[2 * places(lows)[i] + 1] == digits.highs[i] / 256
+      }
+
+      prove at == done and to == places(lows)[at]
+      halfway.store_le16(2 * to, digits.highs[at])
+      spec done += 1
+    },
+  )
+
+  prove done == lows.size
+}
+
+// One stable pass, which calls `put(turn, from, to)` for each item. It works through several parts
+// of the array side by side, each with its own table, so equal digits needn't wait for each other.
+inline fn distribute<parts>(
+  groups: GroupCount,
+  digits: ProofOnly<List<Int>>,
+  slot_at: fn(Int) -> u8,
+  put: fn(Int, Int, Int),
+) {
+  proved require (parts == 1 or parts == 4) and digits.size == group_size * groups
+  proved require every i in 0..digits.size { digits[i] == digit_in(slot_at(i)) }
+
+  var tables = [[u8(0); 256]; parts], earlier = [u8(0); max_size]
+  count<parts>(groups, digits, slot_at, edit tables, edit earlier)
+  counts_to_starts(edit tables, digits)
   for group in 0..groups {
+    for k in 0..group_size {
+      (turn, from) = (group * group_size + k, item_in<parts>(groups, group, k))
+      slot = slot_at(from)
+      proof place_from_tables(tables, earlier, digits, turn, slot)
+      to = tables[k % parts][slot] +% earlier[turn]
+      prove to == places(digits)[from]
+      put(turn, from, to)
+    }
+  }
+}
+
+// The position of a group's k-th item. The parts take turns within a group.
+inline fn item_in<parts>(groups: GroupCount, group: Int, k: Int) -> Int {
+  proved require (parts == 1 or parts == 4) and 0 <= group < groups and 0 <= k < group_size
+  claim result == item_at(group_size * groups, parts, group_size * group + k)
+  claim 0 <= result < group_size * groups
+  claim never panics
+
+  proof { cases k }
+  (k % parts * groups + group) * (group_size / parts) + k / parts
+}
+
+// Counts each part's digits. Noting how many came before each item leaves the rest of the pass with
+// no table to update.
+inline fn count<parts>(
+  groups: GroupCount,
+  digits: ProofOnly<List<Int>>,
+  slot_at: fn(Int) -> u8,
+  edit tables: [Table; parts],
+  edit earlier: [u8; max_size],
+) {
+  proved require (parts == 1 or parts == 4) and digits.size == group_size * groups
+  proved require every i in 0..digits.size { digits[i] == digit_in(slot_at(i)) }
+  proved require every part in 0..parts {
+    every slot in 0..256 { tables[part][slot] == 0 }
+  }
+
+  claim are_counted(tables, digits, digits.size)
+  claim every turn in 0..digits.size { earlier[turn] == earlier_at(digits, parts, turn) }
+
+  proof nothing_is_counted(tables, digits)
+  for group in 0..groups {
+    invariant are_counted(tables, digits, group * group_size)
+    invariant every turn in 0..group * group_size {
+      earlier[turn] == earlier_at(digits, parts, turn)
+    }
+
     var notes: u64 = 0
     for k in 0..group_size {
-      part = k % parts
-      slot = slot_at((part * groups + group) * step + k / parts)
-      count = tables[part][slot]
-      notes |= u64(count) << (8 * k)
-      tables[part][slot] = count +% 1
+      invariant are_counted(tables, digits, group * group_size + k)
+      invariant every j in 0..group_size {
+        byte_of(notes, j)
+          == if j < k { earlier_at(digits, parts, group * group_size + j) } else { 0 }
+      }
+
+      slot = slot_at(item_in<parts>(groups, group, k))
+      spec before = tables
+      seen = tables[k % parts][slot]
+      notes = with_byte(notes, k, seen)
+      tables[k % parts][slot] = seen +% 1
+      proof one_is_counted(before, tables, digits, group * group_size + k, slot)
     }
 
-    earlier.store_le64(group * group_size, notes)
+    store_bytes(edit earlier, group * group_size, notes)
+  }
+}
+
+inline fn with_byte(word: u64, at: Int, byte: u8) -> u64 {
+  proved require 0 <= at < 8 and byte_of(word, at) == 0
+  claim every j in 0..8 {
+    byte_of(result, j) == if j == at { byte } else { byte_of(word, j) }
+  } by bits
+
+  claim never panics
+
+  word | u64(byte) << (8 * at)
+}
+
+inline fn store_bytes(edit bytes: [u8; max_size], at: Int, word: u64) {
+  proved require 0 <= at <= max_size - 8
+  claim every i in 0..at + 8 {
+    bytes[i] == if i < at { (old bytes)[i] } else { byte_of(word, i - at) }
   }
 
-  counts_to_starts(edit tables)
-  for group in 0..groups {
-    for k in 0..group_size {
-      part = k % parts
-      from = (part * groups + group) * step + k / parts
-      put(from, tables[part][slot_at(from)] +% earlier[group * group_size + k])
-    }
-  }
+  claim never panics
+
+  bytes.store_le64(at, word)
 }
 
 // A count or a position for each digit, modulo 256. That loses nothing, since only the end of the
@@ -169,40 +380,114 @@ type Table = [u8; 256]
 
 type Row = [u8; 32]
 
-inline fn counts_to_starts<parts>(edit tables: [Table; parts]) {
+inline fn counts_to_starts<parts>(edit tables: [Table; parts], digits: ProofOnly<List<Int>>) {
+  proved require (parts == 1 or parts == 4)
+    and digits.size % group_size == 0
+    and digits.all(digit => digit >= 0)
+  proved require are_counted(tables, digits, digits.size)
+  claim are_starts_up_to(tables, digits, 8, 0)
+  claim never panics
+
+  proof counts_are_whole(tables, digits)
   var totals = [u8(0); 32]
   for row in 0..8 {
-    for part in 0..parts { totals = plus(totals, row_of(tables[part], row)) }
+    invariant are_lanes_at(totals, digits, parts, row, 0, true)
+
+    for part in 0..parts {
+      invariant are_lanes_at(totals, digits, parts, row, part, true)
+
+      spec before = totals
+      totals = plus(totals, row_of(tables[part], row))
+      proof row_is_added(before, totals, tables[part], digits, parts, row, part, true)
+    }
+
+    proof next_row(totals, digits, parts, row, true)
   }
 
-  var starts = shifted<1>(totals)
-  starts = plus(starts, shifted<1>(starts))
-  starts = plus(starts, shifted<2>(starts))
-  starts = plus(starts, shifted<4>(starts))
-  starts = plus(starts, shifted<8>(starts))
-  starts = plus(starts, shifted<16>(starts))
+  var starts = sums_before(totals, digits)
   for row in 0..8 {
+    invariant are_lanes_at(starts, digits, parts, row, 0, false)
+      and are_starts_up_to(tables, digits, row, 0)
+
     for part in 0..parts {
+      invariant are_lanes_at(starts, digits, parts, row, part, false)
+        and are_starts_up_to(tables, digits, row, part)
+
+      spec (before, tables_before) = (starts, tables)
       counts = row_of(tables[part], row)
-      for k in 0..32 { tables[part][32 * row + k] = starts[k] }
+      set_row(edit tables[part], row, starts)
+      proof row_is_set(tables_before, tables, starts, digits, row, part)
       starts = plus(starts, counts)
+      proof row_is_added(before, starts, tables_before[part], digits, parts, row, part, false)
     }
+
+    proof next_row(starts, digits, parts, row, false)
   }
 }
 
+// For each lane, the sum of the totals of the lanes before it.
+inline fn sums_before(totals: Row, digits: ProofOnly<List<Int>>) -> Row {
+  proved require digits.all(digit => digit >= 0)
+  proved require every k in 0..32 { totals[k] == lanes_total(digits, k, k + 1) }
+  claim every k in 0..32 { result[k] == wrapped(next_place(digits, 8 * k, 0)) }
+  claim never panics
+
+  proof nothing_is_negative(digits)
+  var sums = shifted<1>(totals)
+  sums = doubled<1>(sums, digits)
+  sums = doubled<2>(sums, digits)
+  sums = doubled<4>(sums, digits)
+  sums = doubled<8>(sums, digits)
+  doubled<16>(sums, digits)
+}
+
+// Each lane has the sum of the `width` totals before it, and this gives it twice as many.
+inline fn doubled<width>(sums: Row, digits: ProofOnly<List<Int>>) -> Row {
+  proved require every k in 0..32 { sums[k] == lanes_total(digits, k - width, k) }
+  claim every k in 0..32 { result[k] == lanes_total(digits, k - 2 * width, k) }
+  claim never panics
+
+  plus(sums, shifted<width>(sums))
+}
+
 inline fn row_of(table: Table, row: Int) -> Row {
+  proved require 0 <= row < 8
+  claim every k in 0..32 { result[k] == table[32 * row + k] }
+
   var out = [u8(0); 32]
   for k in 0..32 { out[k] = table[32 * row + k] }
   out
 }
 
+inline fn set_row(edit table: Table, row: Int, lanes: Row) {
+  proved require 0 <= row < 8
+  claim every slot in 0..256 {
+    table[slot] == if slot / 32 == row { lanes[slot % 32] } else { (old table)[slot] }
+  }
+
+  for k in 0..32 {
+    invariant every slot in 0..256 {
+      table[slot]
+        == if slot / 32 == row and slot % 32 < k { lanes[slot % 32] } else { (old table)[slot] }
+    }
+
+    table[32 * row + k] = lanes[k]
+  }
+}
+
 inline fn plus(a: Row, b: Row) -> Row {
+  claim every k in 0..32 { result[k] == (a[k] + b[k]) % 256 }
+
   var out = [u8(0); 32]
   for k in 0..32 { out[k] = a[k] +% b[k] }
   out
 }
 
 inline fn shifted<lanes>(row: Row) -> Row {
+  claim every k in 0..32 {
+    result[k] == if k >= lanes { row[k - lanes] } else { 0 }
+  }
+
   var out = [u8(0); 32]
   for k in 0..32 {
     out[k] = if k >= lanes { row[k - lanes] } else { 0 }

@@ -15,6 +15,13 @@ pub spec fn place(keys: [Int], at: Int) -> Int {
   count_below(keys, keys[at]) + keys[..at].count_of(keys[at])
 }
 
+// The place for the next item with this key, once the items before `at` have been placed.
+pub spec fn next_place(keys: [Int], key: Int, at: Int) -> Int {
+  opaque
+
+  count_below(keys, key) + keys[..max(min(at, keys.size), 0)].count_of(key)
+}
+
 // The place of each item.
 pub spec fn places(keys: [Int]) -> [Int] {
   opaque

@@ -30,6 +30,32 @@ pub proof fn places_split_at(keys: [Int], limit: Int) {
   }
 }
 
+pub proof fn next_place_steps(keys: [Int], at: Int) {
+  require 0 <= at < keys.size
+  claim next_place(keys, keys[at], at) == places(keys)[at]
+  claim every key: Int {
+    next_place(keys, key, at + 1) == next_place(keys, key, at) + Int(key == keys[at])
+  }
+
+  one_more(keys, at)
+}
+
+// Items with the highest key, put after all of the others, don't change where those go.
+pub proof fn padding_stays_last(keys: [Int], padded: [Int], top: Int) {
+  require keys.size <= padded.size, keys.all(key => key <= top)
+  require every i in 0..padded.size {
+    padded[i] == if i < keys.size { keys[i] } else { top }
+  }
+
+  claim every i in 0..padded.size {
+    places(padded)[i] == if i < keys.size { places(keys)[i] } else { i }
+  }
+
+  places_are_stable_order(keys)
+  both = range_list(0, padded.size).map(i => if 0 <= i < keys.size { places(keys)[i] } else { i })
+  stable_order_is_unique(padded, both)
+}
+
 proof fn earlier_has_lower_place(keys: [Int], i: Int, j: Int) {
   require 0 <= i < keys.size, 0 <= j < keys.size, goes_before(keys, i, j)
   claim place(keys, i) < place(keys, j)
