@@ -3,9 +3,10 @@
 // counts those within each bucket, and writes the numbers from the counts.
 
 import ./keys { Half, Order, nan_key }
-import ./pages { Buckets }
+import ./pages
 import ./runs
 import ./tables { max_size, read_ahead }
+import ./trays { Buckets }
 import ./zeros
 
 // Below this, values that are spread over every bucket are quicker to sort the general way.
@@ -15,10 +16,11 @@ const block_size = 1024
 
 pub simd fn sort<T: Half>(edit values: [T], edit scratch: [T], order: Order) {
   require pages.min_size <= values.size <= max_size, scratch.size >= values.size
+  claim never panics
 
   edit space = scratch[..values.size]
   zero_key = keys.key(T.from_bit_pattern(0), order)
-  var buckets = Buckets.new(values.size), nan_count: Size = 0, zero_count: Size = 0
+  var buckets = Buckets.new(space), nan_count: Size = 0, zero_count: Size = 0
 
   // Keys are held as pairs of bytes, since loading a byte is quicker than picking it out.
   var block = [u8(0); 2 * block_size]
@@ -58,7 +60,7 @@ pub simd fn sort<T: Half>(edit values: [T], edit scratch: [T], order: Order) {
   values.copy_items(0, values.size - nan_count, nan_count)
   var start = 0
   for high in 0..256 {
-    if buckets.is_empty(u8(high)) and high != zero_key >> 8 { continue }
+    if buckets.is_empty(u8(high), space) and high != zero_key >> 8 { continue }
     var counts = buckets.count(u8(high), space)
     if high == zero_key >> 8 { counts[zero_key & 0xff] += u32(zero_count) }
     if high == nan_key >> 8 { counts[nan_key & 0xff] = 0 }

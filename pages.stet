@@ -1,16 +1,16 @@
-// A bucket of low bytes for each high byte, kept in the caller's scratch space.
+// Pages of the caller's scratch space, each of which holds low bytes for one bucket.
 //
 // Two low bytes fit in one item of that space. That leaves so much room that a bucket can take
 // pages as it needs them, so nothing has to be counted beforehand.
 
-import ./keys { Half }
-import ./tables { Table }
+part proofs/pages
 
-// Low bytes wait in a tray until there are enough to copy together. Each bucket has two, which take
-// turns, so that in a run of similar values one needn't wait for the one before it.
-const tray_size = 64
-const tray_count = 2 * 256
-const items_per_tray = tray_size / 2
+import ./keys { Half }
+import ./tables { max_size, padded_size, total_of }
+
+// Bytes are stored this many at a time.
+pub const tray_size = 64
+pub const items_per_tray = tray_size / 2
 
 // The space is cut into at least this many pages. The low bytes fill half of the space, and each
 // bucket's last page may be partly empty, so at most three quarters of it is ever used.
@@ -23,12 +23,7 @@ const max_page_count = min_page_count + 256
 // The fewest keys that give pages as large as a tray.
 pub const min_size = min_page_count * items_per_tray
 
-type TrayEnd = u16 where it < tray_count * tray_size
-
-pub type Buckets {
-  trays: [u8; tray_count * tray_size],
-  // Where each tray's next byte goes, as an index of `trays`.
-  tray_ends: [TrayEnd; tray_count],
+pub type Pages {
   // In items. Pages are handed out in order, from the start of the space.
   page_size: Size,
   page_count: Size,
@@ -37,111 +32,156 @@ pub type Buckets {
   // The unused part of each bucket's last page.
   free_starts: [Size; 256],
   free_ends: [Size; 256],
+  // Which page that is, or -1 if the bucket has none.
+  last_pages: ProofOnly<List<Int>>,
 }
 
-// Makes empty buckets, for up to `size` keys in a space of that many items.
-pub inline fn Buckets.new(size: Size) -> Buckets {
-  require size >= min_size
+// How many bytes have been stored, in all of the buckets.
+pub spec fn Pages.stored(self) -> Int {
+  opaque
 
-  var tray_ends: [TrayEnd; tray_count] = [0; tray_count]
-  for tray in 0..tray_count { tray_ends[tray] = u16(tray * tray_size) }
-  Buckets {
-    trays: [0; tray_count * tray_size],
-    tray_ends,
+  2 * (page_start(@page_count, @page_size) - @free_ends.sum() + @free_starts.sum())
+}
+
+// How many times a low byte is in a bucket's pages.
+pub spec fn Pages.count_of<T: Half>(self, space: [T], high: Int, low: Int) -> Int {
+  opaque
+
+  claim result >= 0
+
+  @count_before(@page_count, space, high, low)
+}
+
+// Makes empty buckets, for up to `size` bytes in a space of that many items.
+pub inline fn Pages.new(size: Size) -> Pages {
+  require min_size <= size <= max_size
+  claim result.fit(size) and result.stored() == 0 and result.are_empty()
+
+  Pages {
     page_size: size / min_size * items_per_tray,
     page_count: 0,
     owners: [0; max_page_count],
     free_starts: [0; 256],
     free_ends: [0; 256],
+    last_pages: proof_only(range_list(0, 256).map(_ => -1)),
   }
 }
 
-// Adds keys, each given as its low byte and then its high one. It calls `look_ahead(i)` before the
-// i-th group of eight, so that the caller can spread out its prefetches.
-pub inline fn Buckets.add_all<T: Half>(
-  edit self,
-  bytes: [u8],
-  edit space: [T],
-  look_ahead: fn(Int),
-) {
-  for group in 0..bytes.size / 16 {
-    look_ahead(group)
-
-    // The compiler won't unroll a loop whose body is this long.
-    at = 16 * group
-    @add(bytes[at], bytes[at + 1], 0, edit space)
-    @add(bytes[at + 2], bytes[at + 3], 1, edit space)
-    @add(bytes[at + 4], bytes[at + 5], 0, edit space)
-    @add(bytes[at + 6], bytes[at + 7], 1, edit space)
-    @add(bytes[at + 8], bytes[at + 9], 0, edit space)
-    @add(bytes[at + 10], bytes[at + 11], 1, edit space)
-    @add(bytes[at + 12], bytes[at + 13], 0, edit space)
-    @add(bytes[at + 14], bytes[at + 15], 1, edit space)
+// Adds a tray of bytes to a bucket. There's always a page for them, so long as the space has an
+// item for each byte.
+pub inline fn Pages.store<T: Half>(edit self, high: u8, bytes: [u8], edit space: [T]) {
+  proved require @fit(space.size)
+    and bytes.size == tray_size
+    and @stored() + tray_size <= space.size
+  claim @fit(space.size) and @stored() == (old self).stored() + tray_size
+  claim every bucket in 0..256 {
+    every low in 0..256 {
+      @count_of(space, bucket, low)
+        == (old self).count_of(old space, bucket, low)
+          + if bucket == high { bytes.count_of(u8(low)) } else { 0 }
+    }
   }
 
-  for k in bytes.size / 16 * 8..bytes.size / 2 {
-    @add(bytes[2 * k], bytes[2 * k + 1], 0, edit space)
-  }
-}
+  claim never panics
 
-inline fn Buckets.add<T: Half>(edit self, low: u8, high: u8, turn: Int, edit space: [T]) {
-  tray = 256 * turn + high
-  at = Int(@tray_ends[tray])
-  @trays[at] = low
-  if (at + 1) % tray_size == 0 {
-    @empty_tray(tray, high, edit space)
-  } else {
-    @tray_ends[tray] = u16(at + 1)
-  }
-}
-
-inline fn Buckets.empty_tray<T: Half>(edit self, tray: Int, high: u8, edit space: [T]) {
   if @free_starts[high] == @free_ends[high] {
-    @owners[@page_count] = high
-    @free_starts[high] = @page_count * @page_size
-    @free_ends[high] = @free_starts[high] + @page_size
-    @page_count += 1
+    proof there_is_another_page(self, space.size)
+    @take_page(high)
+    proof page_is_taken(old self, self, high, space)
   }
 
-  (from, to) = (tray * tray_size, @free_starts[high])
-  edit out = space[to..to + items_per_tray]
-  for k in 0..items_per_tray { out[k] = T.from_bit_pattern(@trays.load_le16(from + 2 * k)) }
+  spec (before, space_before) = (self, space)
+  proof tray_has_room(self, high, space.size)
+  to = @free_starts[high]
+  copy_tray(bytes, edit space[to..to + items_per_tray])
   space.prefetch(to + 2 * items_per_tray)
   @free_starts[high] = to + items_per_tray
-  @tray_ends[tray] = u16(from)
+  proof tray_is_stored(before, self, high, bytes, space_before, space)
 }
 
-pub fn Buckets.is_empty(self, high: u8) -> Bool {
-  @free_ends[high] == 0 and @waiting(high, 0).is_empty() and @waiting(high, 1).is_empty()
+inline fn Pages.take_page(edit self, high: u8) {
+  proved require @page_count < max_page_count
+    and @last_pages.size == 256
+    and (@page_count + 1) * @page_size <= max_size
+  claim has_taken_page(old self, self, high)
+  claim never panics
+
+  @owners[@page_count] = high
+  @free_starts[high] = @page_count * @page_size
+  @free_ends[high] = @free_starts[high] + @page_size
+  @last_pages = proof_only(@last_pages.with_item_at(high, @page_count))
+  @page_count += 1
 }
 
-inline fn Buckets.waiting(self, high: u8, turn: Int) -> [u8] {
-  tray = 256 * turn + high
-  @trays[tray * tray_size..@tray_ends[tray]]
+inline fn copy_tray<T: Half>(bytes: [u8], edit out: [T]) {
+  proved require bytes.size == tray_size and out.size == items_per_tray
+  claim are_pairs_of(out, bytes, items_per_tray)
+  claim never panics
+
+  for k in 0..items_per_tray {
+    invariant are_pairs_of(out, bytes, k)
+
+    out[k] = T.from_bit_pattern(bytes.load_le16(2 * k))
+  }
 }
 
-// Returns how many times each low byte is in the bucket.
-pub simd fn Buckets.count<T: Half>(self, high: u8, space: [T]) -> Table {
-  var partial = [[u32(0); tables.padded_size]; 8]
-  for turn in 0..2 {
-    for low in @waiting(high, turn) { partial[turn][low] += 1 }
+pub inline fn Pages.has_none_for(self, high: u8) -> Bool { @free_ends[high] == 0 }
+
+// Adds how many times each low byte is in a bucket's pages to the tables.
+pub inline fn Pages.count<T: Half>(
+  self,
+  high: u8,
+  space: [T],
+  edit partial: [[u32; padded_size]; 8],
+) {
+  proved require @fit(space.size)
+  proved require every low in 0..256 {
+    total_of(partial, low) + @count_of(space, high, low) <= max_size
   }
 
+  claim every low in 0..256 {
+    total_of(partial, low) == total_of(old partial, low) + @count_of(space, high, low)
+  }
+
+  claim never panics
+
+  proof counts_are_of_all_pages(self, space, high)
   var page: Size = 0
   while @owners[page..@page_count].find(high) is some(skipped) {
-    start = (page + skipped) * @page_size
-    items = space[start..min(start + @page_size, @free_starts[high])]
-    for group in 0..items.size / 8 {
-      items.prefetch(8 * group + 512)
-      for k in 0..8 {
-        pair = items[8 * group + k].bit_pattern()
-        partial[2 * k % 8][pair & 0xff] += 1
-        partial[2 * k % 8 + 1][pair >> 8] += 1
-      }
+    invariant page <= @page_count
+    invariant every low in 0..256 {
+      total_of(partial, low) == total_of(old partial, low) + @count_before(page, space, high, low)
     }
 
+    proof others_add_nothing(self, space, high, page, page + skipped)
+    proof page_adds_its_bytes(self, space, high, page + skipped)
+    start = (page + skipped) * @page_size
+    count_pairs(space[start..min(start + @page_size, @free_starts[high])], edit partial)
     page += skipped + 1
   }
 
-  tables.total(partial)
+  proof others_add_nothing(self, space, high, page, @page_count)
+}
+
+inline fn count_pairs<T: Half>(items: [T], edit partial: [[u32; padded_size]; 8]) {
+  proved require items.size % 8 == 0
+  proved require every low in 0..256 { total_of(partial, low) + count_in(items, low) <= max_size }
+  claim has_counted(old partial, partial, items, items.size)
+  claim never panics
+
+  for group in 0..items.size / 8 {
+    invariant has_counted(old partial, partial, items, 8 * group)
+
+    items.prefetch(8 * group + 512)
+    for k in 0..8 {
+      invariant has_counted(old partial, partial, items, 8 * group + k)
+
+      proof one_more_pair(items, 8 * group + k)
+      pair = items[8 * group + k].bit_pattern()
+      prove pair & 0xff == low_of(items[8 * group + k])
+        and pair >> 8 == high_of(items[8 * group + k])
+      tables.add(edit partial, 2 * k % 8, u8(pair & 0xff), 1)
+      tables.add(edit partial, 2 * k % 8 + 1, u8(pair >> 8), 1)
+    }
+  }
 }
