@@ -36,9 +36,9 @@ pub spec fn sorted_places<T: Half>(values: [T], order: Order) -> [Int] {
 // Sorts the values. This may overwrite the first `values.size` items of `scratch`.
 pub fn sort<T: Half>(edit values: [T], edit scratch: [T], order: Order = :ascending) {
   require scratch.size >= values.size
-  tested claim is_moved(old values, values, sorted_places(old values, order))
+  claim is_moved(old values, values, sorted_places(old values, order))
   claim identical(scratch[values.size..], (old scratch)[values.size..])
-  tested claim never panics
+  claim never panics
   claim terminates
   claim never allocates
   claim never frees

@@ -69,6 +69,18 @@ pub proof fn steps_are_low_bytes<T: Half>(value: T, order: Order) {
   claim identical(after_steps(lowest, digit(value, :low, order)), value)
 }
 
+pub proof fn numbers_are_rebuilt<T: Half>(value: T, order: Order) {
+  require key(value, order) != nan_key
+  claim identical(number_with<T>(key(value, order), order), value)
+}
+
+pub proof fn steps_follow_keys<T: Half>(high: u8, low: u8, order: Order) {
+  claim identical(
+    after_steps(number_with<T>(u16(high << 8), order), low),
+    number_with<T>(u16(256 * high + low), order),
+  )
+}
+
 // Which byte of the key a pass sorts by.
 pub type Byte = low | high
 
