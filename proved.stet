@@ -4,7 +4,6 @@ import half { BF16, F16 }
 import ./counting
 import ./halfsort { Half, Order, key }
 import ./keys
-import ./passes
 import ./rank_types { Rank }
 import ./stable
 
@@ -21,23 +20,24 @@ spec fn scaled_value(x: F16) -> Int {
   if Int(x.bits()) / 32_768 == 1 { -magnitude } else { magnitude }
 }
 
+spec fn is_f16_below(a: F16, b: F16) -> Bool {
+  scaled_value(a) < scaled_value(b) or (a.bits() == negative_zero_bits and b.bits() == 0)
+}
+
+spec fn is_bf16_below(a: BF16, b: BF16) -> Bool {
+  a.to_f32() < b.to_f32() or (a.bits() == negative_zero_bits and b.bits() == 0)
+}
+
 pub proof fn f16_keys_follow_the_numbers(a: F16, b: F16) {
   require not is_nan(a), not is_nan(b)
-
-  spec is_below =
-    scaled_value(a) < scaled_value(b) or (a.bits() == negative_zero_bits and b.bits() == 0)
-
-  claim (key(a, :ascending) < key(b, :ascending)) == is_below
-  claim (key(a, :descending) > key(b, :descending)) == is_below
+  claim (key(a, :ascending) < key(b, :ascending)) == is_f16_below(a, b)
+  claim (key(a, :descending) > key(b, :descending)) == is_f16_below(a, b)
 }
 
 pub proof fn bf16_keys_follow_the_numbers(a: BF16, b: BF16) {
   require not a.to_f32().is_nan(), not b.to_f32().is_nan()
-
-  spec is_below = a.to_f32() < b.to_f32() or (a.bits() == negative_zero_bits and b.bits() == 0)
-
-  claim (key(a, :ascending) < key(b, :ascending)) == is_below
-  claim (key(a, :descending) > key(b, :descending)) == is_below
+  claim (key(a, :ascending) < key(b, :ascending)) == is_bf16_below(a, b)
+  claim (key(a, :descending) > key(b, :descending)) == is_bf16_below(a, b)
 }
 
 // No key is higher than 0xffff, so each NaN is above every number, and ties with every other NaN.
@@ -52,7 +52,6 @@ pub proof fn nothing_is_between_the_zeros() {
 }
 
 // The sorts claim where each item goes. These say what a caller gets from that, without positions.
-// They call the general form, since the public calls' claims are only tested.
 
 spec fn are_in_key_order<T: Half>(values: [T], order: Order) -> Bool {
   every j in 0..values.size {
@@ -64,13 +63,83 @@ pub fn sorted<T: Half>(input: [T], take scratch: List<T>, order: Order) -> List<
   require scratch.size >= input.size
   claim is_permutation(input, result)
   claim are_in_key_order(result, order)
+  claim never panics
 
   var values = copy input
-  passes.sort(edit values, edit scratch, order)
+  halfsort.sort(edit values, edit scratch, order)
   spec input_keys = keys.keys_of(input, order)
   proof stable.moving_permutes(input_keys, input, values)
   proof stable.moving_sorts(input_keys, keys.keys_of(values, order))
   values
+}
+
+// The same order, without keys. No NaN comes before a number, and no number comes before one that
+// should have gone first.
+
+spec fn may_precede_f16(a: F16, b: F16, order: Order) -> Bool {
+  opaque
+
+  is_inverted = if order is :ascending { is_f16_below(b, a) } else { is_f16_below(a, b) }
+  is_nan(b) or not (is_nan(a) or is_inverted)
+}
+
+spec fn may_precede_bf16(a: BF16, b: BF16, order: Order) -> Bool {
+  opaque
+
+  is_inverted = if order is :ascending { is_bf16_below(b, a) } else { is_bf16_below(a, b) }
+  b.to_f32().is_nan() or not (a.to_f32().is_nan() or is_inverted)
+}
+
+pub fn sorted_f16s(input: [F16], order: Order) -> List<F16> {
+  claim every j in 0..result.size {
+    every i in 0..j { may_precede_f16(result[i], result[j], order) }
+  }
+
+  values = sorted(input, copy input, order)
+  prove every j in 0..values.size {
+    every i in 0..j { may_precede_f16(values[i], values[j], order) }
+  } by {
+    f16s_follow_their_keys(values[i], values[j], order)
+  }
+
+  values
+}
+
+pub fn sorted_bf16s(input: [BF16], order: Order) -> List<BF16> {
+  claim every j in 0..result.size {
+    every i in 0..j { may_precede_bf16(result[i], result[j], order) }
+  }
+
+  values = sorted(input, copy input, order)
+  prove every j in 0..values.size {
+    every i in 0..j { may_precede_bf16(values[i], values[j], order) }
+  } by {
+    bf16s_follow_their_keys(values[i], values[j], order)
+  }
+
+  values
+}
+
+proof fn f16s_follow_their_keys(a: F16, b: F16, order: Order) {
+  claim if key(a, order) <= key(b, order) { may_precede_f16(a, b, order) }
+
+  only_nans_have_the_top_key(a, BF16.from_bits(0), order)
+  only_nans_have_the_top_key(b, BF16.from_bits(0), order)
+  if not is_nan(a) and not is_nan(b) {
+    f16_keys_follow_the_numbers(a, b)
+    f16_keys_follow_the_numbers(b, a)
+  }
+}
+
+proof fn bf16s_follow_their_keys(a: BF16, b: BF16, order: Order) {
+  claim if key(a, order) <= key(b, order) { may_precede_bf16(a, b, order) }
+
+  only_nans_have_the_top_key(F16.from_bits(0), a, order)
+  only_nans_have_the_top_key(F16.from_bits(0), b, order)
+  if not a.to_f32().is_nan() and not b.to_f32().is_nan() {
+    bf16_keys_follow_the_numbers(a, b)
+    bf16_keys_follow_the_numbers(b, a)
+  }
 }
 
 // Carries each value's input position, which shows where the ties came from.
@@ -87,13 +156,35 @@ pub fn sorted_with_positions<T: Half>(input: [T], order: Order) -> (List<T>, Lis
     }
   }
 
+  claim never panics
+
   var values = copy input, scratch = copy input
   var positions = List.filled_by(input.size, i => i), position_scratch = List.filled(input.size, 0)
-  passes.sort_with_indexes(edit values, edit positions, edit scratch, edit position_scratch, order)
+  halfsort.sort_with_indexes(
+    edit values,
+    edit positions,
+    edit scratch,
+    edit position_scratch,
+    order,
+  )
   spec input_keys = keys.keys_of(input, order)
   proof stable.moving_permutes(input_keys, range_list(0, input.size), positions)
   proof stable.moved_positions_are_sources(input_keys, positions)
   (values, positions)
+}
+
+// Each rank is where `sort_with_indexes` takes that position, so no two values share one.
+pub fn ranks_and_sources<T: Half>(input: [T], order: Order) -> (List<Int>, List<Int>) {
+  claim result.0.size == input.size and result.1.size == input.size
+  claim every i in 0..input.size { 0 <= result.0[i] < input.size and result.1[result.0[i]] == i }
+  claim never panics
+
+  var values = copy input, scratch = copy input
+  var sources = List.filled_by(input.size, i => i), index_scratch = List.filled(input.size, 0)
+  halfsort.sort_with_indexes(edit values, edit sources, edit scratch, edit index_scratch, order)
+  var ranks = List.filled(input.size, 0)
+  halfsort.rank(input, edit ranks, edit index_scratch, order)
+  (ranks, sources)
 }
 
 // `rank` states its claim through `as_int`, so that has to be the number that a caller sees.
@@ -119,10 +210,14 @@ pub fn call_with_each_type(a: [F16], b: [BF16], order: Order) {
 }
 
 fn call_each_function<T: Half>(input: [T], order: Order) {
+  // So no call's `require` refuses buffers of the input's size.
+  claim never panics
+
   // The sorts' proofs rest on this one's claims, which are only proved if something calls it.
   _ = counting.plain_count(input, order)
   _ = sorted(input, copy input, order)
   _ = sorted_with_positions(input, order)
+  _ = ranks_and_sources(input, order)
 
   var values = copy input, scratch = copy input
   halfsort.sort(edit values, edit scratch, order)
