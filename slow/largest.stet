@@ -1,11 +1,8 @@
 // Runs the public calls on either side of 2^32 values, where they change form and u32 ranks run
-// out. It needs 17 GB of memory and a few minutes, so the gate doesn't run it.
-//
-//     stet build slow/largest.stet -o tmp/largest && tmp/largest
+// out. largest.sh builds and runs it.
 
 import half { F16 }
 import halfsort
-import tasks
 
 const limit = 1 << 32
 
@@ -50,11 +47,6 @@ fn ranks_as_u32(size: Size) -> Bool {
   ranks[0] == size - 1 and every at in 1..size { ranks[at] == at - 1 }
 }
 
-fn refuses_u32_ranks(size: Size) -> Bool {
-  _ = tasks.isolated(() => ranks_as_u32(size)) catch tasks.StopReport(_) { return true }
-  false
-}
-
 fn report(what: Str, has_passed: Bool) -> Bool {
   Console.print("{if has_passed { "passed" } else { "FAILED" }}: {what}")
   has_passed
@@ -62,13 +54,18 @@ fn report(what: Str, has_passed: Bool) -> Bool {
 
 // Ranking exactly 2^32 values would take 32 GB, so halfsort.tests tries that on a smaller limit.
 fn main() -> u8 {
+  // This should panic.
+  if Env.args() is [argument] and "{argument}" == "too-many" {
+    _ = ranks_as_u32(limit + 1)
+    return 0
+  }
+
   results = [
     report("sort, 2^32 - 1 values", sorts(limit - 1)),
     report("sort, 2^32 values", sorts(limit)),
     report("sort_with_indexes, 2^32 - 1 values", sorts_with_empty_indexes(limit - 1)),
     report("sort_with_indexes, 2^32 values", sorts_with_empty_indexes(limit)),
     report("rank, 2^32 - 1 values", ranks_as_u32(limit - 1)),
-    report("rank refuses 2^32 + 1 values", refuses_u32_ranks(limit + 1)),
   ]
 
   if results.has(false) { 1 } else { 0 }
