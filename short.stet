@@ -127,12 +127,12 @@ pub simd fn move_by_low_byte<T: Half, I: Plain>(
     values.size.ceil_div(group_size),
     digits.low_bytes(),
     at => digits.lows[at],
-    (_, from, to) => {
+    (_turn, from, to) => {
       invariant done >= 0
       invariant is_moved_up_to(values, out, places(lows), min(done, values.size))
       invariant is_moved_up_to(indexes, out_indexes, places(lows), min(done, values.size))
 
-      prove from == done and to == places(padded)[from]
+      prove _turn == done and from == _turn and to == places(padded)[from]
       if from < values.size {
         out[to] = values[from]
         out_indexes[to] = indexes[from]

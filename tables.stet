@@ -189,10 +189,10 @@ pub inline fn distribute<T: Plain>(
   proof counts_add_up(counts, all_digits)
   var next = starts_of(counts), digits = [u8(0); margin + block_size], repeats = [u8(0); block_size]
   proof starts_are_ready(next, all_digits)
-  for start in 0..items.size.ceil_div(block_size) {
-    invariant is_ready(next, all_digits, min(start * block_size, items.size))
+  var at: Size = 0
+  while at < items.size {
+    invariant is_ready(next, all_digits, at) and at <= items.size
 
-    at = start * block_size
     block = items[at..min(at + block_size, items.size)]
     for k in 0..block.size {
       invariant every i in 0..k { digits[margin + i] == all_digits[at + i] }
@@ -232,6 +232,8 @@ pub inline fn distribute<T: Plain>(
       next[digit] += 1
       proof one_is_taken(before, next, all_digits, at + k)
     }
+
+    at += block.size
   }
 }
 
