@@ -31,10 +31,10 @@ pub simd fn sort<T: Half>(edit values: [T], edit scratch: [T], order: Order) {
   zero_key = keys.key(T.from_bit_pattern(0), order)
   var buckets = Buckets.new(space), nan_count: Size = 0, zero_count: Size = 0
   var block: Block = [0; 2 * block_size]
-  proof nothing_is_read(values, all_keys, zero_key)
   for index in 0..values.size.ceil_div(block_size) {
     spec done = min(index * block_size, values.size)
 
+    // Each value so far is in a bucket or counted as a zero, and each NaN is also kept whole.
     invariant buckets.hold_their_keys(space)
     invariant are_accounted_for(all_keys[..done], buckets.added, zero_key, zero_count)
     invariant are_nans_gathered(old values, values, all_keys, done, nan_count)
@@ -118,12 +118,6 @@ inline fn load_keys<T: Half>(
 
   var highest: u16 = 0, zero_count: u16 = 0
   for k in 0..values.size {
-    invariant every i in 0..k {
-      block[2 * i] + 256 * block[2 * i + 1] == block_keys[i] and block_keys[i] <= highest
-    }
-
-    invariant zero_count <= k
-
     key = keys.key(values[k], order)
     block.store_le16(2 * k, key)
     highest = max(highest, key)
@@ -144,12 +138,8 @@ inline fn gather_nans<T: Half>(edit values: [T], at: Size, block: [u8], count: S
 
   var end = count
   for k in 0..block.size / 2 {
-    invariant has_gathered(old values, values, at, block_keys, k, count, end)
-
-    spec (before, end_before) = (values, end)
     values[end] = values[at + k]
     end += Int(block.load_le16(2 * k) == nan_key)
-    proof one_is_gathered(old values, before, values, at, block_keys, k, count, end_before, end)
   }
 
   end
@@ -176,9 +166,10 @@ inline fn write_numbers<T: Half>(
   var start = 0
   for high in 0..256 {
     invariant start == count_below(all_keys, first_key(high))
+
+    // The numbers of the buckets so far are in place.
     invariant are_written_below(out, all_keys, first_key(high), order)
 
-    proof bucket_counts(all_keys, buckets.added, zero_key, zero_count, high)
     if buckets.is_empty(u8(high), space) and high != zero_key >> 8 {
       proof empty_bucket_is_written(out, all_keys, high, order)
       continue
@@ -187,7 +178,6 @@ inline fn write_numbers<T: Half>(
     var counts = buckets.count(u8(high), space)
     if high == zero_key >> 8 { counts[zero_key & 0xff] += u32(zero_count) }
     if high == nan_key >> 8 { counts[nan_key & 0xff] = 0 }
-    prove are_bucket_counts(counts, all_keys, high)
     proof bucket_fits(counts, all_keys, high)
     end = start + counts.sum(count => Int(count))
     spec before = out

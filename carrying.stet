@@ -56,17 +56,18 @@ inline fn sort_buckets<T: Half, I: Plain>(
   claim never panics
 
   var start = 0
-  proof buckets_cover_all(all_keys, highs)
   for high, count in counts {
     invariant start == count_below(highs, high)
+
+    // The buckets so far are sorted, and so are their indexes.
     invariant is_moved_up_to(values, out, places(all_keys), start)
-    invariant is_moved_up_to(indexes, out_indexes, places(all_keys), start)
+      and is_moved_up_to(indexes, out_indexes, places(all_keys), start)
 
     proof stable.next_bucket(highs, high)
     if count == 0 { continue }
     end = start + count
     proof bucket_is_apart(values, highs, high, start, end, order)
-    spec (before, indexes_before) = (out, out_indexes)
+    spec before = out
     sort_bucket(
       values[start..end],
       indexes[start..end],
@@ -77,7 +78,6 @@ inline fn sort_buckets<T: Half, I: Plain>(
     )
     spec lows = digits_of(values[start..end], :low, order)
     proof bucket_is_moved(values, before, out, all_keys, lows, start, end)
-    proof bucket_is_moved(indexes, indexes_before, out_indexes, all_keys, lows, start, end)
     start = end
   }
 }

@@ -118,11 +118,7 @@ inline fn copy_tray<T: Half>(bytes: [u8], edit out: [T]) {
   claim are_pairs_of(out, bytes, items_per_tray)
   claim never panics
 
-  for k in 0..items_per_tray {
-    invariant are_pairs_of(out, bytes, k)
-
-    out[k] = T.from_bit_pattern(bytes.load_le16(2 * k))
-  }
+  for k in 0..items_per_tray { out[k] = T.from_bit_pattern(bytes.load_le16(2 * k)) }
 }
 
 pub inline fn Pages.has_none_for(self, high: u8) -> Bool { @free_ends[high] == 0 }
@@ -148,7 +144,6 @@ pub inline fn Pages.count<T: Half>(
   proof counts_are_of_all_pages(self, space, high)
   var page: Size = 0
   while @owners[page..@page_count].find(high) is some(skipped) {
-    invariant page <= @page_count
     invariant every low in 0..256 {
       total_of(partial, low) == total_of(old partial, low) + @count_before(page, space, high, low)
     }

@@ -123,8 +123,6 @@ pub fn sorted_bf16s(input: [BF16], order: Order) -> List<BF16> {
 proof fn f16s_follow_their_keys(a: F16, b: F16, order: Order) {
   claim if key(a, order) <= key(b, order) { may_precede_f16(a, b, order) }
 
-  only_nans_have_the_top_key(a, BF16.from_bits(0), order)
-  only_nans_have_the_top_key(b, BF16.from_bits(0), order)
   if not is_nan(a) and not is_nan(b) {
     f16_keys_follow_the_numbers(a, b)
     f16_keys_follow_the_numbers(b, a)
@@ -134,12 +132,7 @@ proof fn f16s_follow_their_keys(a: F16, b: F16, order: Order) {
 proof fn bf16s_follow_their_keys(a: BF16, b: BF16, order: Order) {
   claim if key(a, order) <= key(b, order) { may_precede_bf16(a, b, order) }
 
-  only_nans_have_the_top_key(F16.from_bits(0), a, order)
-  only_nans_have_the_top_key(F16.from_bits(0), b, order)
-  if not a.to_f32().is_nan() and not b.to_f32().is_nan() {
-    bf16_keys_follow_the_numbers(a, b)
-    bf16_keys_follow_the_numbers(b, a)
-  }
+  if not a.to_f32().is_nan() and not b.to_f32().is_nan() { bf16_keys_follow_the_numbers(a, b) }
 }
 
 // Carries each value's input position, which shows where the ties came from.

@@ -34,7 +34,6 @@ pub simd fn rank<T: Half, R: Rank>(values: [T], edit ranks: [R], edit scratch: [
 
   edit slots = scratch[..min_size]
   slots.fill(R.from_int(0))
-  proof zeros_are_ready(slots, keys_of(values, order))
   run_sweep(:counting, values, edit slots, edit ranks, order)
   counts_to_starts(edit slots, proof_only(keys_of(values, order)))
   run_sweep(:ranking, values, edit slots, edit ranks, order)
@@ -56,7 +55,6 @@ inline fn counts_to_starts<R: Rank>(edit slots: [R], all_keys: ProofOnly<List<In
 
     for part in 0..part_count {
       invariant start == tally(:ranking, all_keys, key, 0, part_start(size, part))
-      invariant are_starts_up_to(slots, all_keys, key, part)
 
       spec before = slots
       count = slots[part * table_size + key].as_int()
@@ -93,16 +91,13 @@ inline fn run_sweep<T: Half, R: Rank>(
   part_size = values.size / (part_count * block_size) * block_size
   var blocks = [[u16(0); block_size]; part_count]
   spec var next = part_starts(values.size)
-  proof sweep_begins(slots, ranks, sweep, all_keys)
   for index in 0..part_size / block_size {
+    // Each part has been swept as far as this block.
     invariant is_swept_to(slots, ranks, sweep, all_keys, next)
-    invariant are_all_at(next, values.size, index * block_size, 0, 0)
+      and are_all_at(next, values.size, index * block_size, 0, 0)
 
     at = index * block_size
     for part in 0..part_count {
-      invariant are_loaded(blocks, all_keys, at, part)
-
-      prove part * part_size == part_start(values.size, part)
       block = values[part * part_size + at..][..block_size]
       for k in 0..block_size {
         invariant are_loaded(blocks, all_keys, at, part)
@@ -115,17 +110,11 @@ inline fn run_sweep<T: Half, R: Rank>(
     }
 
     for group in 0..block_size / 4 {
-      invariant is_swept_to(slots, ranks, sweep, all_keys, next)
       invariant are_all_at(next, values.size, at + 4 * group, 0, 0)
 
       values.prefetch(group % part_count * part_size + at + 4 * group + read_ahead)
       for part in 0..part_count {
-        invariant is_swept_to(slots, ranks, sweep, all_keys, next)
-        invariant are_all_at(next, values.size, at + 4 * group, part, 0)
-
-        prove part * part_size == part_start(values.size, part)
         for k in 0..4 {
-          invariant is_swept_to(slots, ranks, sweep, all_keys, next)
           invariant are_all_at(next, values.size, at + 4 * group, part, k)
 
           i = 4 * group + k
@@ -164,8 +153,6 @@ inline fn run_sweep<T: Half, R: Rank>(
     )
     spec next = next.with_item_at(part_count - 1, from + 1)
   }
-
-  proof sweep_ends(slots, ranks, sweep, all_keys, next)
 }
 
 // Counts the value at `at`, which is the next one of its part.
@@ -187,7 +174,6 @@ inline fn visit<R: Rank>(
 
   slot = part * table_size + key
   proof tally_steps(sweep, all_keys, part_start(all_keys.size, part), at)
-  prove slot / table_size == part and slot % table_size == key
   count = slots[slot]
   if sweep is :ranking { ranks[at] = count }
   slots[slot] = R.from_int(count.as_int() + 1)

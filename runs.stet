@@ -30,11 +30,8 @@ pub inline fn write<T: Half>(edit out: [T], lowest: T, counts: Table) {
   for steps in 0..256 {
     invariant start == sum_below(counts, steps) and are_written(out, lowest, counts, steps)
 
-    proof sums_rise(counts, steps)
-    spec before = out
     end = start + counts[steps]
     write_run(edit out, start, end, keys.after_steps(lowest, u8(steps)))
-    proof one_more_run(before, out, lowest, counts, steps)
     start = end
   }
 }
@@ -52,20 +49,13 @@ inline fn write_run<T: Half>(edit out: [T], start: Size, end: Size, value: T) {
     // Whole rows need no branch for a short run.
     var at = start
     loop {
-      invariant start <= at <= end
       invariant every i in 0..at {
         identical(out[i], if i < start { (old out)[i] } else { value })
       }
 
       decreases end - at
 
-      for k in 0..row_size {
-        invariant every i in 0..at + k {
-          identical(out[i], if i < start { (old out)[i] } else { value })
-        }
-
-        out[at + k] = value
-      }
+      for k in 0..row_size { out[at + k] = value }
 
       out.prefetch(at + read_ahead)
       at += row_size

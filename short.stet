@@ -38,7 +38,6 @@ pub simd fn sort<T: Half>(edit values: [T], order: Order) {
     spec done += 1
   })
 
-  prove done == padded_size(size)
   proof every_item_has_a_turn(all_keys)
 }
 
@@ -77,7 +76,6 @@ pub simd fn sort_with_indexes<T: Half, I: Plain>(
     spec done += 1
   })
 
-  prove done == padded_size(size)
   proof every_item_has_a_turn(all_keys)
 }
 
@@ -99,7 +97,6 @@ pub simd fn rank<T: Half, R: Rank>(values: [T], edit ranks: [R], order: Order) {
     spec done += 1
   })
 
-  prove done == padded_size(values.size)
   proof every_item_has_a_turn(all_keys)
 }
 
@@ -128,7 +125,6 @@ pub simd fn move_by_low_byte<T: Half, I: Plain>(
     digits.low_bytes(),
     at => digits.lows[at],
     (_turn, from, to) => {
-      invariant done >= 0
       invariant is_moved_up_to(values, out, places(lows), min(done, values.size))
       invariant is_moved_up_to(indexes, out_indexes, places(lows), min(done, values.size))
 
@@ -141,8 +137,6 @@ pub simd fn move_by_low_byte<T: Half, I: Plain>(
       spec done += 1
     },
   )
-
-  prove done == padded_size(values.size)
 }
 
 // The bytes of each key, as slots in a Table. The low byte of each of `highs` is its position.
@@ -231,7 +225,6 @@ inline fn place_each(digits: Digits, size: Size, put: fn(Int, Int, Int)) {
     high_bytes(halfway, size),
     at => halfway[2 * at + 1],
     (turn, at, to) => {
-      prove 0 <= turn < padded_size(size) and at == item_at(padded_size(size), 4, turn)
       proof second_pass_turn(halfway, all_keys, turn, at, to)
       put(turn, halfway[2 * at], to)
     },
@@ -254,7 +247,6 @@ inline fn first_pass(digits: Digits, groups: GroupCount, edit halfway: [u8; 2 * 
     digits.low_bytes(),
     at => digits.lows[at],
     (_, at, to) => {
-      invariant 0 <= done <= lows.size
       invariant every i in 0..done {
         halfway[2 * places(lows)[i]] == digits.highs[i] % 256
           and halfway[2 * places(lows)[i] + 1] == digits.highs[i] / 256
@@ -265,8 +257,6 @@ inline fn first_pass(digits: Digits, groups: GroupCount, edit halfway: [u8; 2 * 
       spec done += 1
     },
   )
-
-  prove done == lows.size
 }
 
 // One stable pass, which calls `put(turn, from, to)` for each item. It works through several parts
@@ -289,6 +279,8 @@ inline fn distribute<parts>(
       slot = slot_at(from)
       proof place_from_tables(tables, earlier, digits, turn, slot)
       to = tables[k % parts][slot] +% earlier[turn]
+
+      // Every place is below 256, so the wrapping has lost nothing.
       prove to == places(digits)[from]
       put(turn, from, to)
     }
@@ -302,7 +294,6 @@ inline fn item_in<parts>(groups: GroupCount, group: Int, k: Int) -> Int {
   claim 0 <= result < group_size * groups
   claim never panics
 
-  proof { cases k }
   (k % parts * groups + group) * (group_size / parts) + k / parts
 }
 
@@ -388,14 +379,9 @@ inline fn counts_to_starts<parts>(edit tables: [Table; parts], digits: ProofOnly
   claim are_starts_up_to(tables, digits, 8, 0)
   claim never panics
 
-  proof counts_are_whole(tables, digits)
   var totals = [u8(0); 32]
   for row in 0..8 {
-    invariant are_lanes_at(totals, digits, parts, row, 0, true)
-
     for part in 0..parts {
-      invariant are_lanes_at(totals, digits, parts, row, part, true)
-
       spec before = totals
       totals = plus(totals, row_of(tables[part], row))
       proof row_is_added(before, totals, tables[part], digits, parts, row, part, true)
@@ -413,12 +399,9 @@ inline fn counts_to_starts<parts>(edit tables: [Table; parts], digits: ProofOnly
       invariant are_lanes_at(starts, digits, parts, row, part, false)
         and are_starts_up_to(tables, digits, row, part)
 
-      spec (before, tables_before) = (starts, tables)
       counts = row_of(tables[part], row)
       set_row(edit tables[part], row, starts)
-      proof row_is_set(tables_before, tables, starts, digits, row, part)
       starts = plus(starts, counts)
-      proof row_is_added(before, starts, tables_before[part], digits, parts, row, part, false)
     }
 
     proof next_row(starts, digits, parts, row, false)
@@ -465,14 +448,7 @@ inline fn set_row(edit table: Table, row: Int, lanes: Row) {
     table[slot] == if slot / 32 == row { lanes[slot % 32] } else { (old table)[slot] }
   }
 
-  for k in 0..32 {
-    invariant every slot in 0..256 {
-      table[slot]
-        == if slot / 32 == row and slot % 32 < k { lanes[slot % 32] } else { (old table)[slot] }
-    }
-
-    table[32 * row + k] = lanes[k]
-  }
+  for k in 0..32 { table[32 * row + k] = lanes[k] }
 }
 
 inline fn plus(a: Row, b: Row) -> Row {

@@ -72,13 +72,10 @@ pub inline fn count<T: Plain, n>(items: [T], digit_of: fn(T) -> u8) -> Table {
     }
 
     for group in 0..block.size / 16 {
-      invariant have_counted(tables, all_digits, at + 16 * group)
-
       items.prefetch(at + 16 * group + read_ahead)
       for k in 0..16 {
         invariant have_counted(tables, all_digits, at + 16 * group + k)
 
-        proof stable.one_more(all_digits, at + 16 * group + k)
         add(edit tables, k % n, digits[16 * group + k], 1)
       }
     }
@@ -86,7 +83,6 @@ pub inline fn count<T: Plain, n>(items: [T], digit_of: fn(T) -> u8) -> Table {
     for k in block.size / 16 * 16..block.size {
       invariant have_counted(tables, all_digits, at + k)
 
-      proof stable.one_more(all_digits, at + k)
       add(edit tables, 0, digits[k], 1)
     }
   }
@@ -117,7 +113,6 @@ inline fn steady_count(digits: [u8]) -> Size? {
   if digits[digits.size / 2] != first or digits[digits.size - 1] != first { return none }
   var steady: u16 = 0, others: u8 = 0
   for at, digit in digits {
-    invariant steady == digits[..at].count_of(first)
     invariant if others == 0 {
       every i in 0..at { digits[i] == first or digits[i] == 0xff }
     }
@@ -141,10 +136,6 @@ pub inline fn total<n>(tables: [[u32; padded_size]; n]) -> Table {
     }
 
     for turn in 0..n {
-      invariant every d in 0..256 {
-        d == digit or counts[d] == if d < digit { total_of(tables, d) } else { 0 }
-      }
-
       invariant counts[digit] == tables[..turn].sum(table => Int(table[digit]))
 
       counts[digit] += tables[turn][digit]
@@ -162,7 +153,6 @@ inline fn starts_of(counts: Table) -> Table {
   var starts = [u32(0); 256], sum: u32 = 0
   for digit in 0..256 {
     invariant sum == sum_below(counts, digit)
-    invariant every d in 0..digit { starts[d] == sum_below(counts, d) }
 
     starts[digit] = sum
     sum += counts[digit]
@@ -248,11 +238,7 @@ inline fn note_repeats(
   claim never panics
 
   for row in 0..size.ceil_div(32) {
-    invariant every i in 0..32 * row { repeats[i] == repeats_at(digits[margin..], i) }
-
     for k in 0..32 {
-      invariant every i in 0..32 * row + k { repeats[i] == repeats_at(digits[margin..], i) }
-
       repeats[32 * row + k] = repeats_before(digits, margin + 32 * row + k, k % 4)
     }
   }
@@ -290,8 +276,6 @@ inline fn take_four(
   claim never panics
 
   (a, b, c, d) = (digits[at], digits[at + 1], digits[at + 2], digits[at + 3])
-  prove repeats[at + 1] == Int(a == b) and repeats[at + 2] == Int(a == c) + Int(b == c)
-  prove repeats[at + 3] == Int(a == d) + Int(b == d) + Int(c == d)
   first = position(Int(next[a]), size)
   second = position(Int(next[b]) + repeats[at + 1], size)
   third = position(Int(next[c]) + repeats[at + 2], size)

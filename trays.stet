@@ -108,6 +108,7 @@ inline fn Buckets.add<T: Half>(edit self, bytes: [u8], k: Size, turn: Int, edit 
   }
 }
 
+// Only the proof reads the space.
 pub fn Buckets.is_empty<T: Half>(self, high: u8, _space: [T]) -> Bool {
   proved require @hold_their_keys(_space)
   claim if result {
@@ -116,7 +117,6 @@ pub fn Buckets.is_empty<T: Half>(self, high: u8, _space: [T]) -> Bool {
 
   claim never panics
 
-  proof bucket_is_its_parts(self, _space, high)
   proof if @pages.has_none_for(high) { pages.no_pages_hold_nothing(@pages, _space, high) }
   @pages.has_none_for(high) and @waiting(high).is_empty() and @waiting(256 + high).is_empty()
 }
@@ -135,7 +135,6 @@ pub simd fn Buckets.count<T: Half>(self, high: u8, space: [T]) -> Table {
   claim every low in 0..256 { result[low] == @added.count_of(256 * high + low) }
   claim never panics
 
-  proof bucket_is_its_parts(self, space, high)
   var partial = [[u32(0); tables.padded_size]; 8]
   count_bytes(@waiting(high), 0, edit partial)
   count_bytes(@waiting(256 + high), 1, edit partial)
@@ -157,7 +156,6 @@ inline fn count_bytes(bytes: [u8], turn: Int, edit partial: [[u32; tables.padded
       total_of(partial, low) == total_of(old partial, low) + bytes[..at].count_of(u8(low))
     }
 
-    prove bytes == bytes[..at] + [byte] + bytes[at + 1..]
     tables.add(edit partial, turn, byte, 1)
   }
 }

@@ -33,15 +33,12 @@ pub inline fn drop(edit block: [u8], dropped: u16) -> Size {
 
   var end: Size = 0
   for row in 0..block.size / 64 {
+    // Packing never overwrites a key that hasn't been read.
     invariant is_packed(old block, block, dropped, 64 * row, end)
 
     kept = masks.bitmask_x32(k => block.load_le16(64 * row + 2 * k) != dropped)
-    prove every k in 0..32 { has_bit32(kept, k) == (input[32 * row + k] != dropped) }
     for part in 0..4 {
-      invariant is_packed(old block, block, dropped, 64 * row + 16 * part, end)
-
       lanes = u8.wrap(kept >> (8 * part))
-      proof lanes_of_mask(kept, part)
       spec before = block
       pack(edit block, 64 * row + 16 * part, end, lanes)
       proof eight_are_packed(old block, before, block, dropped, 64 * row + 16 * part, end, lanes)

@@ -47,12 +47,6 @@ spec fn has_gathered<T: Exact>(
     }
 }
 
-proof fn nothing_is_read<T: Exact>(values: [T], all_keys: [Int], zero_key: Int) {
-  require values.size == all_keys.size
-  claim are_accounted_for(all_keys[..0], [], zero_key, 0)
-    and are_nans_gathered(values, values, all_keys, 0, 0)
-}
-
 proof fn block_is_unread<T: Half>(
   input: [T],
   values: [T],
@@ -66,29 +60,6 @@ proof fn block_is_unread<T: Half>(
   claim count <= at
     and values.size == input.size
     and keys_of(values[at..end], order) == keys_of(input, order)[at..end]
-
-  prove identical(values[at..end], input[at..end])
-}
-
-proof fn one_is_gathered<T: Exact>(
-  first: [T],
-  before: [T],
-  values: [T],
-  at: Int,
-  block_keys: [Int],
-  k: Int,
-  start: Int,
-  end_before: Int,
-  end: Int,
-) {
-  require has_gathered(first, before, at, block_keys, k, start, end_before),
-    k < block_keys.size,
-    at + k < before.size
-  require identical(values, before.with_item_at(end_before, before[at + k]))
-  require end == end_before + Int(block_keys[k] == nan_key)
-  claim has_gathered(first, values, at, block_keys, k + 1, start, end)
-
-  stable.one_more(block_keys, k)
 }
 
 proof fn block_is_gathered<T: Exact>(
@@ -109,20 +80,8 @@ proof fn block_is_gathered<T: Exact>(
     or (identical(values, before) and end == start and block_keys.all(key => key != nan_key))
   claim are_nans_gathered(input, values, all_keys, at + block_keys.size, end)
 
-  prove has_gathered(before, values, at, block_keys, block_keys.size, start, end)
   prove every i in at..at + block_keys.size + 1 {
     all_keys[..i].count_of(nan_key) == start + block_keys[..i - at].count_of(nan_key)
-  } by {
-    prove all_keys[..i] == all_keys[..at] + block_keys[..i - at]
-  }
-
-  prove every i in 0..at + block_keys.size {
-    to = all_keys[..i].count_of(nan_key)
-    if all_keys[i] == nan_key { to < end and identical(values[to], input[i]) }
-  } by {
-    if i >= at {
-      prove block_keys[i - at] == all_keys[i] and identical(before[i], input[i])
-    }
   }
 }
 
@@ -147,7 +106,6 @@ proof fn block_is_accounted_for(
   claim added.size + zero_count == at and kept.size <= end - at
 
   block = all_keys[at..end]
-  prove all_keys[..end] == all_keys[..at] + block
   prove every key in 0..1 << 16 {
     block.count_of(key)
       == kept.count_of(key) + if key == zero_key { block.size - kept.size } else { 0 }
@@ -167,9 +125,6 @@ proof fn nans_come_last<T: Exact>(input: [T], values: [T], all_keys: [Int], coun
   require are_nans_gathered(input, values, all_keys, input.size, count),
     all_keys.all(key => key <= nan_key)
   claim 0 <= count and count_below(all_keys, nan_key) == input.size - count
-
-  stable.next_bucket(all_keys, nan_key)
-  prove count_below(all_keys, nan_key + 1) == all_keys.size
 }
 
 // Where a bucket's numbers begin. The last bucket ends before the NaNs.
@@ -188,16 +143,6 @@ spec fn are_written_below<T: Half>(out: [T], all_keys: [Int], limit: Int, order:
 spec fn are_bucket_counts(counts: Table, all_keys: [Int], high: Int) -> Bool {
   every low in 0..256 {
     counts[low] == if 256 * high + low == nan_key { 0 } else { all_keys.count_of(256 * high + low) }
-  }
-}
-
-proof fn bucket_counts(all_keys: [Int], added: [Int], zero_key: Int, zero_count: Int, high: Int) {
-  require are_accounted_for(all_keys, added, zero_key, zero_count), 0 <= high < 256
-  claim added.size + zero_count == all_keys.size
-  claim every low in 0..256 {
-    all_keys.count_of(256 * high + low)
-      == added.count_of(256 * high + low)
-        + if 256 * high + low == zero_key { zero_count } else { 0 }
   }
 }
 
@@ -222,7 +167,6 @@ proof fn bucket_fits(counts: Table, all_keys: [Int], high: Int) {
   claim end <= count_below(all_keys, nan_key)
 
   tables.sums_count_keys(counts, all_keys, 256 * high, first_key(high + 1) - 256 * high)
-  prove sum_below(counts, 256) == sum_below(counts, 255) + counts[255]
 }
 
 proof fn bucket_is_written<T: Half>(
@@ -289,10 +233,6 @@ proof fn all_are_in_place<T: Half>(
   prove every i in 0..input.size {
     0 <= places(all_keys)[i] < input.size and identical(values[places(all_keys)[i]], input[i])
   } by {
-    if all_keys[i] == nan_key {
-      prove stable.place(all_keys, i) == number_count + all_keys[..i].count_of(nan_key)
-    } else {
-      keys.numbers_are_rebuilt(input[i], order)
-    }
+    if all_keys[i] != nan_key { keys.numbers_are_rebuilt(input[i], order) }
   }
 }

@@ -24,7 +24,7 @@ proof fn starts_are_ready(counts: Counts, starts: Counts, digits: [Int]) {
   prove every d in 0..256 { starts[d] == count_below(digits, d) }
 }
 
-pub proof fn one_step(next: [Int], digits: [Int], at: Int) {
+proof fn one_step(next: [Int], digits: [Int], at: Int) {
   require is_ready_for(next, digits, at), at < digits.size, 0 <= digits[at] < 256
   claim next[digits[at]] == place(digits, at)
   claim is_ready_for(taken(next, digits[at]), digits, at + 1)

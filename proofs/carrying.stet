@@ -35,8 +35,6 @@ proof fn after_first_pass<T: Half>(values: [T], halfway: [T], order: Order) {
   claim are_in_buckets(moved, highs)
   claim every i in 0..values.size { places(moved)[places(highs)[i]] == places(all_keys)[i] }
 
-  prove every i in 0..values.size { highs[i] == all_keys[i] / 256 and 0 <= all_keys[i] < 65_536 }
-  prove is_moved(all_keys, moved, places(highs))
   first_pass_groups(all_keys, highs, moved)
   first_pass_keeps_ties(all_keys, highs, moved)
 }
@@ -52,7 +50,6 @@ proof fn first_pass_groups(all_keys: [Int], highs: [Int], moved: [Int]) {
     every p in 0..moved.size { (moved[p] < 256 * high) == (p < count_below(highs, high)) }
   } by {
     stable.places_split_at(highs, high)
-    prove places(highs).has(p)
   }
 }
 
@@ -62,9 +59,10 @@ proof fn first_pass_keeps_ties(all_keys: [Int], highs: [Int], moved: [Int]) {
   claim every i in 0..highs.size { places(moved)[places(highs)[i]] == places(all_keys)[i] }
 
   places_are_stable_order(highs)
-  places_are_stable_order(moved)
   (first, second) = (places(highs), places(moved))
   both = first.map(p => if 0 <= p < second.size { second[p] } else { 0 })
+
+  // Values with the same key have the same high byte, so the first pass leaves them in order.
   prove every i in 0..highs.size {
     every j in 0..highs.size {
       if stable.goes_before(all_keys, i, j) { stable.goes_before(moved, first[i], first[j]) }
@@ -72,13 +70,6 @@ proof fn first_pass_keeps_ties(all_keys: [Int], highs: [Int], moved: [Int]) {
   }
 
   stable.stable_order_is_unique(all_keys, both)
-}
-
-proof fn buckets_cover_all(all_keys: [Int], highs: [Int]) {
-  require are_in_buckets(all_keys, highs)
-  claim highs.size == all_keys.size
-    and count_below(highs, 0) == 0
-    and count_below(highs, 256) == highs.size
 }
 
 // A bucket's values go to its own part of the output, in order of their low bytes.
@@ -108,9 +99,6 @@ proof fn bucket_is_apart<T: Half>(
   claim is_apart(all_keys, digits_of(values[start..end], :low, order), start, end)
 
   lows = digits_of(values[start..end], :low, order)
-  prove every p in 0..values.size { (all_keys[p] < 256 * high) == (p < start) }
-  prove every p in 0..values.size { (all_keys[p] < 256 * (high + 1)) == (p < end) }
-  prove every p in start..end { all_keys[p] == 256 * high + lows[p - start] }
   keys_are_apart(all_keys, lows, 256 * high, start, end)
 }
 
@@ -123,15 +111,12 @@ proof fn keys_are_apart(all_keys: [Int], lows: [Int], base: Int, start: Int, end
   require every p in start..end { all_keys[p] == base + lows[p - start] }
   claim is_apart(all_keys, lows, start, end)
 
-  prove every n in 0..all_keys.size + 1 { count_below(all_keys[..n], base) == min(n, start) }
   prove count_below(all_keys[..all_keys.size], base) == start
 
   stable.places_split_at(all_keys, base)
   prove every p in start..end { places(all_keys)[p] == start + places(lows)[p - start] } by {
-    prove base <= all_keys[p] < base + 256
     counts_in_bucket(all_keys, lows, base, start, end, lows[p - start], all_keys.size)
     counts_in_bucket(all_keys, lows, base, start, end, lows[p - start], p)
-    prove stable.place(all_keys, p) == start + stable.place(lows, p - start)
   }
 }
 
@@ -178,11 +163,6 @@ proof fn bucket_is_moved<T: Exact>(
   require out.size == before.size, every p in 0..start { identical(out[p], before[p]) }
   require is_moved(items[start..end], out[start..end], places(lows))
   claim is_moved_up_to(items, out, places(all_keys), end)
-
-  prove every p in start..end {
-    0 <= places(lows)[p - start] < end - start
-      and identical(out[start + places(lows)[p - start]], items[p])
-  }
 }
 
 proof fn steps_are_lows<T: Half>(values: [T], high: u8, order: Order) {
@@ -212,5 +192,4 @@ proof fn runs_are_the_values<T: Half>(values: [T], out: [T], lowest: T, counts: 
   claim is_moved(values, out, places(digits))
 
   runs.are_in_place(out, lowest, counts, digits, 0, 256)
-  prove count_below(digits, 0) == 0
 }

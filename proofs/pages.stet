@@ -14,8 +14,6 @@ proof fn pages_follow(page_size: Int, page: Int) {
     and page_start(page, page_size) % items_per_tray == 0
   claim page_start(page + 1, page_size) == page_start(page, page_size) + page_size
   claim page_start(0, page_size) == 0
-
-  prove page * page_size == items_per_tray * (page * (page_size / items_per_tray))
 }
 
 proof fn pages_are_apart(page_size: Int, a: Int, b: Int) {
@@ -95,21 +93,9 @@ spec fn Pages.count_on<T: Half>(self, page: Int, space: [T], high: Int, low: Int
   }
 }
 
-pub proof fn empty_pages_hold_nothing<T: Half>(pages: Pages, space: [T]) {
-  require pages.are_empty()
-  claim every high in 0..256 {
-    every low in 0..256 { pages.count_of(space, high, low) == 0 }
-  }
-}
-
 pub proof fn no_pages_hold_nothing<T: Half>(pages: Pages, space: [T], high: u8) {
   require pages.fit(space.size), pages.has_none_for(high)
   claim every low in 0..256 { pages.count_of(space, high, low) == 0 }
-
-  prove pages.is_last_page(high, pages.last_pages[high])
-  prove pages.last_pages[high] == -1
-
-  others_add_nothing(pages, space, high, 0, pages.page_count)
 }
 
 // Taking a page
@@ -122,14 +108,9 @@ proof fn there_is_another_page(pages: Pages, size: Int) {
   claim pages.last_pages.size == 256
 
   page_size = pages.page_size
-  prove every high in 0..256 { pages.free_ends[high] - pages.free_starts[high] <= page_size } by {
-    prove pages.is_last_page(high, pages.last_pages[high])
-  }
-
   free_parts_are_small(pages.free_starts, pages.free_ends, page_size, 256)
-  pages_follow(page_size, pages.page_count)
-  pages_are_apart(page_size, max_page_count - 1, pages.page_count)
-  prove page_start(max_page_count - 1, page_size) == (max_page_count - 1) * page_size
+
+  // So the pages take up less than half of the space, plus one page for each bucket.
   prove 2 * page_start(pages.page_count, page_size) <= size - tray_size + 512 * page_size
 }
 
@@ -168,17 +149,9 @@ proof fn page_is_taken<T: Half>(before: Pages, pages: Pages, high: u8, space: [T
   }
 
   (count, size) = (before.page_count, before.page_size)
-  pages_follow(size, count)
-  prove every bucket in 0..256 { pages.is_last_page(bucket, pages.last_pages[bucket]) } by {
-    prove before.is_last_page(bucket, before.last_pages[bucket])
-  }
 
   prove every page in 0..count {
     identical(pages.items_in(page, space), before.items_in(page, space))
-  } by {
-    prove before.is_last_page(high, before.last_pages[high])
-    pages_are_apart(size, page, count)
-    pages_are_apart(size, page, before.last_pages[high])
   }
 
   prove every bucket in 0..256 {
@@ -186,9 +159,7 @@ proof fn page_is_taken<T: Half>(before: Pages, pages: Pages, high: u8, space: [T
       pages.count_of(space, bucket, low) == before.count_of(space, bucket, low)
     }
   } by {
-    prove pages.items_in(count, space).size == 0
     prove pages.count_on(count, space, bucket, low) == 0
-    one_page_differs(before, pages, space, space, bucket, low, count, count)
   }
 }
 
@@ -230,11 +201,6 @@ proof fn one_page_differs<T: Half>(
 proof fn tray_has_room(pages: Pages, high: u8, size: Int) {
   require pages.fit(size), pages.free_starts[high] != pages.free_ends[high]
   claim pages.free_starts[high] + items_per_tray <= pages.free_ends[high] <= size
-
-  last = pages.last_pages[high]
-  prove pages.is_last_page(high, last)
-  pages_follow(pages.page_size, last)
-  pages_are_apart(pages.page_size, last, pages.page_count)
 }
 
 spec fn are_pairs_of<T: Half>(items: [T], bytes: [u8], count: Int) -> Bool {
@@ -248,18 +214,7 @@ proof fn pairs_hold_their_bytes<T: Half>(items: [T], bytes: [u8], byte: u8, coun
   decreases count
   claim count_in(items[..count], byte) == bytes[..2 * count].count_of(byte)
 
-  if count > 0 {
-    pairs_hold_their_bytes(items, bytes, byte, count - 1)
-    one_more_pair(items, count - 1)
-    prove bytes[..2 * count]
-      == bytes[..2 * count - 2] + [bytes[2 * count - 2], bytes[2 * count - 1]]
-  }
-}
-
-proof fn counts_join<T: Half>(items: [T], start: Int, middle: Int, end: Int, byte: Int) {
-  require 0 <= start <= middle <= end <= items.size
-  claim count_in(items[start..end], byte)
-    == count_in(items[start..middle], byte) + count_in(items[middle..end], byte)
+  if count > 0 { pairs_hold_their_bytes(items, bytes, byte, count - 1) }
 }
 
 proof fn tray_is_stored<T: Half>(
@@ -296,18 +251,11 @@ proof fn tray_is_stored<T: Half>(
   prove before.is_last_page(high, last)
   pages_are_apart(size, 0, last)
   pages_follow(size, last)
-  prove every bucket in 0..256 { pages.is_last_page(bucket, pages.last_pages[bucket]) } by {
-    prove before.is_last_page(bucket, before.last_pages[bucket])
-  }
+  prove every bucket in 0..256 { pages.is_last_page(bucket, pages.last_pages[bucket]) }
 
-  prove every page in 0..pages.page_count {
-    page == last or identical(pages.items_in(page, space), before.items_in(page, space_before))
-  } by {
-    pages_are_apart(size, page, last)
-  }
-
+  // The bucket's last page has grown by the tray.
   prove identical(before.items_in(last, space_before), space[start..to])
-  prove identical(pages.items_in(last, space), space[start..end])
+    and identical(pages.items_in(last, space), space[start..end])
   prove every bucket in 0..256 {
     every low in 0..256 {
       pages.count_of(space, bucket, low)
@@ -316,9 +264,7 @@ proof fn tray_is_stored<T: Half>(
     }
   } by {
     one_page_differs(before, pages, space_before, space, bucket, low, last, pages.page_count)
-    counts_join(space, start, to, end, low)
     pairs_hold_their_bytes(space[to..end], bytes, u8(low), items_per_tray)
-    prove count_in(space[to..end], low) == bytes.count_of(u8(low))
   }
 }
 
@@ -343,16 +289,6 @@ proof fn others_add_nothing<T: Half>(pages: Pages, space: [T], high: u8, start: 
   if end > start { others_add_nothing(pages, space, high, start, end - 1) }
 }
 
-proof fn counts_rise<T: Half>(pages: Pages, space: [T], high: u8, start: Int, end: Int) {
-  require 0 <= start <= end
-  decreases end
-  claim every low in 0..256 {
-    pages.count_before(start, space, high, low) <= pages.count_before(end, space, high, low)
-  }
-
-  if end > start { counts_rise(pages, space, high, start, end - 1) }
-}
-
 proof fn page_adds_its_bytes<T: Half>(pages: Pages, space: [T], high: u8, page: Int) {
   spec start = page * pages.page_size
   spec end = min(start + pages.page_size, pages.free_starts[high])
@@ -369,13 +305,7 @@ proof fn page_adds_its_bytes<T: Half>(pages: Pages, space: [T], high: u8, page: 
   }
 
   (last, size) = (pages.last_pages[high], pages.page_size)
-  prove pages.is_last_page(high, last)
   pages_follow(size, page)
-  pages_are_apart(size, 0, page)
-  pages_are_apart(size, page, last)
-  pages_are_apart(size, page, pages.page_count)
-  counts_rise(pages, space, high, page + 1, pages.page_count)
-  prove identical(pages.items_in(page, space), space[start..end])
 }
 
 spec fn has_counted<T: Half>(
@@ -398,7 +328,5 @@ proof fn one_more_pair<T: Half>(items: [T], at: Int) {
           + Int(low_of(items[at]) == byte)
           + Int(high_of(items[at]) == byte)
       and through <= count_in(items, byte)
-  } by {
-    counts_join(items, 0, at + 1, items.size, byte)
   }
 }

@@ -107,28 +107,6 @@ proof fn tally_steps(sweep: Sweep, all_keys: [Int], start: Int, at: Int) {
 
   claim 0 <= tally(sweep, all_keys, all_keys[at], start, at) < all_keys.size
   claim tally(:ranking, all_keys, all_keys[at], start, at) == place(all_keys, at)
-
-  stable.places_are_stable_order(all_keys)
-  prove places(all_keys)[at] == place(all_keys, at)
-}
-
-proof fn zeros_are_ready<R: Rank>(slots: [R], all_keys: [Int]) {
-  require slots.size == min_size, every slot in slots { slot.as_int() == 0 }
-  claim are_slots_at(slots, :counting, all_keys, part_starts(all_keys.size))
-}
-
-proof fn sweep_begins<R: Rank>(slots: [R], ranks: [R], sweep: Sweep, all_keys: [Int]) {
-  require ranks.size == all_keys.size, are_slots_at(slots, sweep, all_keys, part_starts(ranks.size))
-  claim is_swept_to(slots, ranks, sweep, all_keys, part_starts(ranks.size))
-}
-
-proof fn sweep_ends<R: Rank>(slots: [R], ranks: [R], sweep: Sweep, all_keys: [Int], next: [Int]) {
-  require ranks.size == all_keys.size, next == part_ends(ranks.size)
-  require is_swept_to(slots, ranks, sweep, all_keys, next)
-  claim are_slots_at(slots, sweep, all_keys, part_ends(ranks.size))
-  claim if sweep is :ranking {
-    every i in 0..ranks.size { ranks[i].as_int() == place(all_keys, i) }
-  }
 }
 
 // The slots before this key's one for this part have their first ranks, and the rest still have
@@ -163,12 +141,6 @@ proof fn next_start<R: Rank>(slots: [R], all_keys: [Int], key: Int, part: Int) {
     <= tally(:ranking, all_keys, key, 0, start)
     <= tally(:ranking, all_keys, key, 0, end)
     <= all_keys.size
-
-  stable.next_bucket(all_keys, key)
-  prove (part * table_size + key) / table_size == part
-    and (part * table_size + key) % table_size == key
-  prove slots[part * table_size + key].as_int() == tally(:counting, all_keys, key, start, end)
-  prove all_keys[..end] == all_keys[..start] + all_keys[start..end]
 }
 
 proof fn start_is_written<R: Rank>(before: [R], slots: [R], all_keys: [Int], key: Int, part: Int) {
@@ -193,6 +165,4 @@ proof fn next_key<R: Rank>(slots: [R], all_keys: [Int], key: Int) {
   claim are_starts_up_to(slots, all_keys, key + 1, 0)
   claim tally(:ranking, all_keys, key, 0, all_keys.size) == count_below(all_keys, key + 1)
   claim tally(:ranking, all_keys, key + 1, 0, 0) == count_below(all_keys, key + 1)
-
-  stable.next_bucket(all_keys, key)
 }

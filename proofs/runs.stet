@@ -2,28 +2,6 @@
 
 part of runs
 
-proof fn sums_rise(counts: Table, steps: Int) {
-  require 0 <= steps < 256
-  claim sum_below(counts, steps + 1) == sum_below(counts, steps) + counts[steps]
-  claim every s in 0..steps + 1 { 0 <= sum_below(counts, s) <= sum_below(counts, steps) }
-  claim sum_below(counts, steps + 1) <= sum_below(counts, 256)
-}
-
-proof fn one_more_run<T: Half>(before: [T], out: [T], lowest: T, counts: Table, steps: Int) {
-  require 0 <= steps < 256, are_written(before, lowest, counts, steps)
-
-  spec (start, end) = (sum_below(counts, steps), sum_below(counts, steps + 1))
-
-  require before.size == out.size, start <= end <= out.size
-  require every i in 0..end {
-    identical(out[i], if i < start { before[i] } else { keys.after_steps(lowest, u8(steps)) })
-  }
-
-  claim are_written(out, lowest, counts, steps + 1)
-
-  sums_rise(counts, steps)
-}
-
 // `out` is the part of the sorted array that has the `used` keys from `base` up.
 pub proof fn are_in_place<T: Half>(
   out: [T],
@@ -43,11 +21,5 @@ pub proof fn are_in_place<T: Half>(
   } by {
     tables.sums_count_keys(counts, all_keys, base, used)
     stable.place_is_among_ties(all_keys, i)
-    steps = all_keys[i] - base
-    if 0 <= steps < used {
-      prove sum_below(counts, steps)
-        <= places(all_keys)[i] - count_below(all_keys, base)
-        < sum_below(counts, steps + 1)
-    }
   }
 }

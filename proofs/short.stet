@@ -139,21 +139,9 @@ proof fn second_pass_turn(
 
   lows = padded_lows(all_keys)
   two_passes_sort(halfway, all_keys)
-  places_are_stable_order(lows)
   places_are_stable_order(all_keys)
   stable.every_position_is_filled(lows, places(lows))
   prove places(lows).has(at)
-  prove every i in 0..all_keys.size {
-    if turns(all_keys)[i] == turn { places(lows)[i] == at }
-  } by {
-    prove turns(all_keys)[i] == turn_of(size, places(lows)[i])
-    turn_of_undoes_item_at(size, places(lows)[i])
-  }
-}
-
-proof fn turn_of_undoes_item_at(size: Int, at: Int) {
-  require 0 <= at < size, size % group_size == 0
-  claim item_at(size, 4, turn_of(size, at)) == at
 }
 
 // One pass
@@ -276,17 +264,6 @@ spec fn are_starts_up_to<parts>(
   }
 }
 
-proof fn counts_are_whole<parts>(tables: [Table; parts], digits: [Int]) {
-  require parts == 1 or parts == 4,
-    digits.size % group_size == 0,
-    are_counted(tables, digits, digits.size)
-  claim are_starts_up_to(tables, digits, 0, 0)
-
-  prove every p in 0..parts {
-    reached(digits.size, parts, p, digits.size) == part_start(digits.size, parts, p + 1)
-  }
-}
-
 // Each lane has this part's first place for its digit in this row. If `is_total`, that's counted
 // from the lane's first place of all.
 spec fn are_lanes_at(
@@ -322,8 +299,6 @@ proof fn row_is_added(
 
   require every k in 0..32 { lanes[k] == (before[k] + table[32 * row + k]) % 256 }
   claim are_lanes_at(lanes, digits, parts, row, part + 1, is_total)
-
-  prove every k in 0..32 { digit_in(32 * row + k) == 8 * k + row }
 }
 
 proof fn next_row(lanes: Row, digits: [Int], parts: Int, row: Int, is_total: Bool) {
@@ -332,30 +307,7 @@ proof fn next_row(lanes: Row, digits: [Int], parts: Int, row: Int, is_total: Boo
 
   prove every k in 0..32 {
     next_place(digits, 8 * k + row, digits.size) == next_place(digits, 8 * k + row + 1, 0)
-  } by {
-    stable.next_bucket(digits, 8 * k + row)
   }
-}
-
-proof fn row_is_set<parts>(
-  before: [Table; parts],
-  tables: [Table; parts],
-  starts: Row,
-  digits: [Int],
-  row: Int,
-  part: Int,
-) {
-  require 0 <= row < 8, 0 <= part < parts
-  require are_starts_up_to(before, digits, row, part),
-    are_lanes_at(starts, digits, parts, row, part, false)
-  require every p in 0..parts {
-    every slot in 0..256 {
-      tables[p][slot]
-        == if p == part and slot / 32 == row { starts[slot % 32] } else { before[p][slot] }
-    }
-  }
-
-  claim are_starts_up_to(tables, digits, row, part + 1)
 }
 
 // How many digits are in the lanes from `first` up to `end`, modulo 256.
@@ -384,5 +336,4 @@ proof fn place_from_tables<parts>(
   claim (tables[turn % parts][slot] + earlier[turn]) % 256 == places(digits)[at]
 
   stable.next_place_steps(digits, at)
-  places_are_stable_order(digits)
 }

@@ -36,8 +36,6 @@ pub proof fn next_place_steps(keys: [Int], at: Int) {
   claim every key: Int {
     next_place(keys, key, at + 1) == next_place(keys, key, at) + Int(key == keys[at])
   }
-
-  one_more(keys, at)
 }
 
 // Items with the highest key, put after all of the others, don't change where those go.

@@ -21,15 +21,6 @@ proof fn steady_block(digits: [Int], at: Int, block: [u8]) {
         + (if d == block[0] { steady } else { 0 })
         + (if d == 0xff { block.size - steady } else { 0 })
   }
-
-  prove every d in 0..256 {
-    every k in 0..block.size + 1 {
-      digits[..at + k].count_of(d)
-        == digits[..at].count_of(d)
-          + (if d == block[0] { block[..k].count_of(block[0]) } else { 0 })
-          + (if d == 0xff { k - block[..k].count_of(block[0]) } else { 0 })
-    }
-  }
 }
 
 // Counts of consecutive keys add up to the number of keys in that range.
@@ -37,8 +28,6 @@ pub proof fn sums_count_keys(counts: Table, keys: [Int], lowest: Int, used: Int)
   require 0 <= used <= 256, every d in 0..used { counts[d] == keys.count_of(lowest + d) }
   claim every d in 0..used + 1 {
     count_below(keys, lowest) + sum_below(counts, d) == count_below(keys, lowest + d)
-  } by {
-    if d > 0 { stable.next_bucket(keys, lowest + d - 1) }
   }
 }
 
@@ -46,9 +35,6 @@ pub proof fn counts_add_up(counts: Table, digits: [Int]) {
   require are_counts_of(counts, digits), digits.all(digit => 0 <= digit < 256)
   claim every d in 0..257 { sum_below(counts, d) == count_below(digits, d) }
   claim sum_below(counts, 256) == digits.size
-
-  sums_count_keys(counts, digits, 0, 256)
-  prove count_below(digits, 0) == 0 and count_below(digits, 256) == digits.size
 }
 
 // `next` has each bucket's first free position, once the items before `at` have been placed.
@@ -112,6 +98,8 @@ proof fn four_places(next: Table, digits: [Int], at: Int, block: [u8], k: Int) {
   claim every i in k..k + 4 { next_free(next, block, i) < digits.size }
 
   stable.places_are_stable_order(digits)
+
+  // Each of the first three digits moves its bucket's next place along by one.
   stable.one_more(digits, at)
   stable.one_more(digits, at + 1)
   stable.one_more(digits, at + 2)
@@ -122,10 +110,7 @@ proof fn four_are_taken(before: Table, next: Table, digits: [Int], at: Int, bloc
   require has_taken_four(before, next, block, k)
   claim is_ready(next, digits, at + 4)
 
-  stable.one_more(digits, at)
   stable.one_more(digits, at + 1)
-  stable.one_more(digits, at + 2)
-  stable.one_more(digits, at + 3)
 }
 
 proof fn one_place(next: Table, digits: [Int], at: Int) {
@@ -133,13 +118,10 @@ proof fn one_place(next: Table, digits: [Int], at: Int) {
   claim places(digits)[at] == next[digits[at]] and next[digits[at]] < digits.size
 
   stable.places_are_stable_order(digits)
-  buckets.one_step(next, digits, at)
 }
 
 proof fn one_is_taken(before: Table, next: Table, digits: [Int], at: Int) {
   require is_ready(before, digits, at), 0 <= at < digits.size
   require every d in 0..256 { next[d] == before[d] + Int(d == digits[at]) }
   claim is_ready(next, digits, at + 1)
-
-  stable.one_more(digits, at)
 }

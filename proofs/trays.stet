@@ -41,9 +41,6 @@ proof fn empty_buckets_hold_nothing<T: Half>(buckets: Buckets, space: [T]) {
   require space.size <= max_size, buckets.added.size == 0
   require every tray in 0..tray_count { buckets.tray_ends[tray] == tray * tray_size }
   claim buckets.hold_their_keys(space)
-
-  pages.empty_pages_hold_nothing(buckets.pages, space)
-  prove buckets.waiting_count() == 0
 }
 
 proof fn tray_is_in_order<T: Half>(buckets: Buckets, space: [T], tray: Int) {
@@ -81,8 +78,6 @@ proof fn other_trays_are_the_same<T: Half>(
   claim every other in 0..tray_count {
     buckets.is_in_order(other)
       and (other == tray or buckets.bytes_in(other) == before.bytes_in(other))
-  } by {
-    prove before.is_in_order(other)
   }
 
   claim buckets.waiting_count()
@@ -105,7 +100,6 @@ proof fn byte_is_waiting<T: Half>(
     identical(buckets.pages, before.pages)
   claim buckets.hold_their_keys(space)
 
-  other_trays_are_the_same(before, buckets, space, tray, byte)
   prove buckets.bytes_in(tray) == before.bytes_in(tray) + [byte]
   prove every high in 0..256 {
     every low in 0..256 {
@@ -113,8 +107,6 @@ proof fn byte_is_waiting<T: Half>(
     }
   } by {
     bucket_is_its_parts(before, space, u8(high))
-    prove buckets.count_of(space, high, low)
-      == before.count_of(space, high, low) + Int(high == tray % 256 and low == byte)
   }
 }
 

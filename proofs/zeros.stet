@@ -48,13 +48,6 @@ proof fn kept_counts_rise(lanes: u8) {
   } by bits
 }
 
-proof fn lanes_of_mask(mask: u32, part: Int) {
-  require 0 <= part < 4
-  claim every lane in 0..8 {
-    is_kept(u8.wrap(mask >> (8 * part)), lane) == has_bit32(mask, 8 * part + lane)
-  } by bits
-}
-
 // The first `end` bytes have the kept keys of the first `at`, and those after that are untouched.
 spec fn is_packed(input: [u8], block: [u8], dropped: Int, at: Int, end: Int) -> Bool {
   0 <= end <= at <= input.size
@@ -96,7 +89,6 @@ proof fn eight_are_packed(
 
   claim is_packed(input, block, dropped, at + 16, end + 2 * lanes.count_ones())
 
-  kept_counts_rise(lanes)
   lanes_are_packed(input, before, block, dropped, at, end, lanes, 8)
 }
 
@@ -126,10 +118,7 @@ proof fn lanes_are_packed(
       == keys_in(input)[..at / 2 + count].filter(key => key != dropped)
 
   kept_counts_rise(lanes)
-  if count == 0 {
-    prove block[..end] == before[..end]
-    return
-  }
+  if count == 0 { return }
 
   lanes_are_packed(input, before, block, dropped, at, end, lanes, count - 1)
   next = keys_in(input)[at / 2 + count - 1]
@@ -137,6 +126,5 @@ proof fn lanes_are_packed(
   prove keys_in(input)[..at / 2 + count] == keys_in(input)[..at / 2 + count - 1] + [next]
   if next != dropped {
     prove block[end + 2 * kept - 2] + 256 * block[end + 2 * kept - 1] == next
-    prove keys_in(block[..end + 2 * kept]) == keys_in(block[..end + 2 * kept - 2]) + [next]
   }
 }
