@@ -22,3 +22,4 @@
 6. A value's rank is where the sort would put it.
 7. Sorting never touches the heap. It works in the buffers that I give it.
 8. Scratch space beyond the number of values is left alone.
+9. A call whose buffers are the right size never panics, however long they are.

@@ -82,25 +82,41 @@ that's already in order. To compare the two at any size, build with
 `stet build bench/main.stet -o tmp/bench`, and run `tmp/bench 1000000`.
 
 ## What's proved
-These hold for every input, for both formats and both orders, with `u32` or `Int` indexes and ranks.
-- Ascending keys order any two numbers as their values compare, and -0 has the key just below +0's.
-  Descending keys order them the other way. Every NaN has the highest key, and no number does.
-- Sorting and ranking never allocate or free memory, and never run forever.
-
-These are proved of the general form alone.
+These hold for the public calls, for every input of every size, in both formats and both orders.
 - Both sorts put each value where a stable sort by key would. The output is a permutation of the
   input, bit for bit, and is in key order, with ties in input order.
-- Each index moves with its value, and each rank is the position that the sort gives that value.
-- Its pair-at-a-time counting pass gives the same counts as a plain loop.
-- It can't panic if the buffers' sizes are right.
+- Ascending keys order any two numbers as their values compare, and -0 has the key just below +0's.
+  Descending keys order them the other way. Every NaN has the highest key, and no number does. So
+  the numbers come out in order, and no NaN comes before one.
+- Each index moves with its value, bit for bit. Each rank is the position that the sort gives that
+  value, whether ranks are `u32`s or `Int`s.
+- Scratch space beyond the number of values is left alone.
+- No call panics if its buffers' sizes are right, and it has at most 2^32 values for `u32` ranks.
+  That includes a long `sort` never running out of pages in its scratch space.
+- No call allocates or frees memory, or runs forever.
 
-**For the public calls, which choose among the forms, the answers and the absence of panics are only
-tested.** Tests compare each form with a comparison sort of decoded values, and check that spare
-scratch space is left alone. A script compares the calls with the general form on long arrays.
+The general form's pair-at-a-time counting pass is also proved to give a plain loop's counts.
 
-The key's proof for `F16` reads the bits as IEEE 754 defines them. That it agrees with `F16.to_f32`
-is only tested, on all 65,536 bit patterns. Other types of index run the same code, but aren't
-covered by these proofs.
+The claims are on the calls in halfsort.stet, and proved.stet has the laws that follow from them.
+The steps for each form are in proofs/.
 
-The buffers' sizes, and the limit on `u32` ranks, are checked on every call. A call that gets one
-wrong panics before it changes anything.
+### Where the proofs stop
+- Indexes are proved for three types: `u32`, `Int`, and a record of a `u32`, an `F64` and a `u8`.
+  Other types run the same code. To have the proofs cover yours, put a claim on your own function
+  that calls the sort.
+- The key's proof for `F16` reads the bits as IEEE 754 defines them. That it agrees with
+  `F16.to_f32` is only tested, on all 65,536 bit patterns.
+- Nothing is proved about speed or stack use, or that the sorts make just two passes.
+
+### Checked on every call
+The buffers' sizes, and the limit on `u32` ranks. A call that gets one wrong panics before it
+changes anything.
+
+### Tested
+- The tests compare each form with a comparison sort of decoded values. They try the limit on ranks
+  with a small type that stands in for `u32`.
+- test/long_arrays.stet compares the built calls with the general form on long arrays.
+- test/own_types.sh checks that a caller's own `Half` or `Rank` doesn't compile.
+- slow/largest.sh needs 17 GB of memory, so it's run by hand. It tries both sorts on 2^32 - 1 and
+  2^32 values (with indexes of no size), and `u32` ranks on 2^32 - 1 and 2^32 + 1. Ranking exactly
+  2^32 values would take 32 GB, so that's proved, but has never been run.
