@@ -34,6 +34,25 @@ fn main() {
 END
 expect_refused tagged
 
+# The same goes for tags in the high bits of a narrowed u32.
+cat >"$folder/packed.stet" <<'END'
+import halfsort { Half }
+
+type Packed = u32 where it < 1 << 24
+
+Packed is Half {
+  infinity_bits = 0x7c00
+  fn bit_pattern(self) -> u16 { u16.wrap(self) }
+  fn from_bit_pattern(bits: u16) -> Packed { u32(bits) }
+}
+
+fn main() {
+  var values: List<Packed> = List.filled(262_144, 0x07_3c00), scratch = copy values
+  halfsort.sort(edit values, edit scratch)
+}
+END
+expect_refused packed
+
 # Ranking keeps 16-bit patterns in the ranks, and this type would cut them short.
 cat >"$folder/narrow.stet" <<'END'
 import half { F16 }
