@@ -1,19 +1,67 @@
 #!/bin/sh
-# Checks that a caller can't make a type of its own a Half or a Rank, and can still write code
-# that's generic over those traits.
+# Checks that a caller can't make a type of its own a Half or a Rank, however it's declared, and can
+# still write code that's generic over those traits.
 
 set -eu
 folder=tmp/own_types
 mkdir -p "$folder"
+code=0
 
 expect_refused() {
   if stet check "$folder/$1.stet" >"$folder/$1.log" 2>&1; then
     echo "$1.stet was accepted"
-    exit 1
+    code=1
+  elif ! grep -q "unmet-trait.*BuiltIn" "$folder/$1.log"; then
+    cat "$folder/$1.log"
+    code=1
   fi
-
-  grep -q "unmet-trait.*BuiltIn" "$folder/$1.log" || { cat "$folder/$1.log"; exit 1; }
 }
+
+# Takes a name for the case, and the lines that declare a type called Own.
+expect_neither_trait() {
+  cat >"$folder/$1_half.stet" <<END
+import half
+import halfsort { Half }
+
+$2
+
+Own is Half {
+  infinity_bits = 0x7c00
+  fn bit_pattern(self) -> u16 { 0 }
+  fn from_bit_pattern(_bits: u16) -> Own { panic("unused") }
+}
+
+fn main() {}
+END
+  expect_refused "$1_half"
+
+  cat >"$folder/$1_rank.stet" <<END
+import half
+import halfsort { Rank }
+
+$2
+
+Own is Rank {
+  max_rank = 100_000
+  fn from_int(_number: Int) -> Own { panic("unused") }
+  fn as_int(self) -> Int { 0 }
+}
+
+fn main() {}
+END
+  expect_refused "$1_rank"
+}
+
+# Each way of building a type on one of those that the package accepts.
+for base in half.F16 half.BF16 u32 Int; do
+  name=$(echo "${base#half.}" | tr A-Z a-z)
+  expect_neither_trait "record_$name" "data Own { value: $base }"
+  expect_neither_trait "variant_$name" "type Own = present($base) | absent"
+  expect_neither_trait "distinct_$name" "type Own = distinct $base"
+  expect_neither_trait "narrowed_$name" "type Own = $base where \"{it}\" != \"7\""
+  expect_neither_trait "narrowed_twice_$name" "type Wider = $base where \"{it}\" != \"7\"
+type Own = Wider where \"{it}\" != \"8\""
+done
 
 # A long sort rebuilds values from their bits, so it would reset these tags.
 cat >"$folder/tagged.stet" <<'END'
@@ -87,3 +135,4 @@ fn main() {
 }
 END
 stet check "$folder/generic.stet"
+exit $code
