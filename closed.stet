@@ -6,7 +6,11 @@
 import half { BF16, F16 }
 
 // Code outside this folder can't name this trait, so it can't make a type meet it.
-internal trait BuiltIn {}
+internal trait BuiltIn: Plain {
+  // Nothing calls this. Unless a member returns Self, a type that narrows one of those below with a
+  // `where` meets the trait as its parent does.
+  itself(self) -> Self uses nothing { self }
+}
 
 pub F16 is BuiltIn
 pub BF16 is BuiltIn
