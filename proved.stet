@@ -229,3 +229,18 @@ fn call_each_function<T: Half>(input: [T], order: Order) {
   var record_scratch = copy records
   halfsort.sort_with_indexes(edit values, edit records, edit scratch, edit record_scratch, order)
 }
+
+// A public generic function with no claim has the claims of all that it calls proved for any types,
+// from what their traits claim. A caller's generic library needs that, and it covers every type of
+// index. So don't give this a claim. `rank` is left to test/generic_library.sh, since Rank doesn't
+// claim that `from_int` never panics.
+pub fn sort_any_types<T: Half, I: Plain>(
+  edit values: [T],
+  edit indexes: [I],
+  edit scratch: [T],
+  edit index_scratch: [I],
+  order: Order,
+) {
+  halfsort.sort(edit values, edit scratch, order)
+  halfsort.sort_with_indexes(edit values, edit indexes, edit scratch, edit index_scratch, order)
+}

@@ -1,6 +1,6 @@
 #!/bin/sh
-# Checks that a library which imports this one, and is generic over Half, can be proved, as it has
-# to be for a release. Its proofs know nothing of F16 or BF16, only what the trait claims.
+# Checks that a library which imports this one, and is generic over Half and Rank, can be proved,
+# as it has to be for a release. Its proofs know only what those traits claim.
 
 set -eu
 package=$PWD
@@ -13,11 +13,15 @@ stet add "$package" local/halfsort
 cat >median.stet <<'END'
 pub module
 
-import local/halfsort { Half }
+import local/halfsort { Half, Rank }
 
 pub fn median<T: Half>(edit values: [T], edit scratch: [T]) -> T {
   halfsort.sort(edit values, edit scratch)
   values[values.size / 2]
+}
+
+pub fn rank_down<T: Half, R: Rank>(values: [T], edit ranks: [R], edit scratch: [R]) {
+  halfsort.rank(values, edit ranks, edit scratch, :descending)
 }
 END
 stet prove
