@@ -6,12 +6,25 @@ import ./closed { BuiltIn }
 // NaNs come last in both orders.
 pub type Order = ascending | descending
 
-// A 16-bit float, whose bits are a sign, then an exponent, then a fraction.
+// A 16-bit float, whose bits are a sign, then an exponent, then a fraction. The claims here are all
+// that the proofs of generic code know of it.
 pub trait Half: Plain + BuiltIn {
   // The bits of positive infinity. Any larger magnitude is a NaN.
   const infinity_bits: u16
+
   bit_pattern(self) -> u16 uses nothing
+    claim never panics
+    claim terminates
+    claim never allocates
+    claim never frees
+
+  // Returns the one value that has these bits.
   from_bit_pattern(bits: u16) -> Self uses nothing
+    claim every value: Self { identical(value, result) == (value.bit_pattern() == bits) }
+    claim never panics
+    claim terminates
+    claim never allocates
+    claim never frees
 }
 
 pub F16 is Half {
@@ -45,8 +58,12 @@ pub inline fn key<T: Half>(value: T, order: Order) -> u16 {
 
 // Returns the number that has this key. It undoes `key`, for any value but a NaN.
 pub inline fn number_with<T: Half>(number_key: u16, order: Order) -> T {
+  T.from_bit_pattern(bits_with(number_key, order))
+}
+
+inline fn bits_with(number_key: u16, order: Order) -> u16 {
   rising = if order is :descending { ~number_key } else { number_key }
-  T.from_bit_pattern(if rising >= sign_bit { rising ^ sign_bit } else { ~rising })
+  if rising >= sign_bit { rising ^ sign_bit } else { ~rising }
 }
 
 // Among numbers whose keys share a high byte, the low byte of the key is that of the bits, either
@@ -67,11 +84,18 @@ pub proof fn steps_are_low_bytes<T: Half>(value: T, order: Order) {
   spec lowest = number_with<T>(key(value, order) & 0xff00, order)
   claim steps_from(lowest, value) == digit(value, :low, order)
   claim identical(after_steps(lowest, digit(value, :low, order)), value)
+
+  spec high = bits_with(key(value, order) & 0xff00, order)
+  prove lowest.bit_pattern() == high
+  prove u8.wrap(value.bit_pattern() ^ high) == digit(value, :low, order) by bits
+  prove high ^ u16(digit(value, :low, order)) == value.bit_pattern() by bits
 }
 
 pub proof fn numbers_are_rebuilt<T: Half>(value: T, order: Order) {
   require key(value, order) != nan_key
   claim identical(number_with<T>(key(value, order), order), value)
+
+  prove bits_with(key(value, order), order) == value.bit_pattern() by bits
 }
 
 pub proof fn steps_follow_keys<T: Half>(high: u8, low: u8, order: Order) {

@@ -4,10 +4,22 @@
 import ./closed { BuiltIn }
 
 // Each of these has at least 16 bits, since ranking also keeps values' bit patterns in them.
+// The claims here are all that the proofs of generic code know of a rank.
 pub trait Rank: Plain + BuiltIn {
   const max_rank: Int
+
+  // This panics if the number doesn't fit. A `require` that said so would slow the inner loops.
   from_int(number: Int) -> Self uses nothing
+    claim result.as_int() == number
+    claim terminates
+    claim never allocates
+    claim never frees
+
   as_int(self) -> Int uses nothing
+    claim never panics
+    claim terminates
+    claim never allocates
+    claim never frees
 }
 
 pub u32 is Rank {
