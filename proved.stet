@@ -91,6 +91,7 @@ spec fn may_precede_bf16(a: BF16, b: BF16, order: Order) -> Bool {
 }
 
 pub fn sorted_f16s(input: [F16], order: Order) -> List<F16> {
+  claim is_permutation(input, result)
   claim every j in 0..result.size {
     every i in 0..j { may_precede_f16(result[i], result[j], order) }
   }
@@ -106,6 +107,7 @@ pub fn sorted_f16s(input: [F16], order: Order) -> List<F16> {
 }
 
 pub fn sorted_bf16s(input: [BF16], order: Order) -> List<BF16> {
+  claim is_permutation(input, result)
   claim every j in 0..result.size {
     every i in 0..j { may_precede_bf16(result[i], result[j], order) }
   }
