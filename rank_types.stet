@@ -22,14 +22,15 @@ pub trait Rank: Plain + BuiltIn {
     claim never frees
 }
 
+// `inline` lets a proof see when `from_int` panics, which the trait's claims don't say.
 pub u32 is Rank {
   max_rank = 0xffff_ffff
-  fn from_int(number: Int) -> u32 { u32(number) }
+  inline fn from_int(number: Int) -> u32 { u32(number) }
   fn as_int(self) -> Int { self }
 }
 
 pub Int is Rank {
   max_rank = Int.max_value()
-  fn from_int(number: Int) -> Int { number }
+  inline fn from_int(number: Int) -> Int { number }
   fn as_int(self) -> Int { self }
 }

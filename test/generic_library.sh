@@ -13,6 +13,7 @@ stet add "$package" local/halfsort
 cat >median.stet <<'END'
 pub module
 
+import half { F16 }
 import local/halfsort { Half, Rank }
 
 pub fn median<T: Half>(edit values: [T], edit scratch: [T]) -> T {
@@ -22,6 +23,14 @@ pub fn median<T: Half>(edit values: [T], edit scratch: [T]) -> T {
 
 pub fn rank_down<T: Half, R: Rank>(values: [T], edit ranks: [R], edit scratch: [R]) {
   halfsort.rank(values, edit ranks, edit scratch, :descending)
+}
+
+// At particular types, it can also prove that ranking doesn't panic.
+pub fn rank_f16s(values: [F16], edit ranks: [u32], edit scratch: [u32]) {
+  require values.size == ranks.size, values.size <= scratch.size, values.size <= 1 << 32
+  claim never panics
+
+  halfsort.rank(values, edit ranks, edit scratch)
 }
 END
 stet prove
