@@ -4,6 +4,9 @@
 - **Where do NaNs go in a descending sort?** SPEC.md says "NaNs last", and also that a NaN's key is
   above every number's, which would put them first if descending only reversed the keys. They go
   last in both orders, so that "the largest few" are at the front and are numbers.
+- **Which zero comes first in a descending sort?** SPEC.md says "negative zero before positive
+  zero", without naming an order. Descending reverses that, as it does for other numbers, so +0
+  comes before -0. The alternative is -0 first in both orders.
 - **Do NaNs tie with each other?** SPEC.md only puts them above the numbers. They all get one key,
   so they keep their input order, whatever their signs and payloads.
 - **What is the rank of values that tie?** A rank is the position, from 0, that the stable sort

@@ -42,7 +42,8 @@ exactly one index or rank for each value. A scratch buffer must be at least as l
 and what it holds beforehand doesn't matter.
 
 Your own code can be generic over `halfsort.Half` and `halfsort.Rank`, but it can't add a type to
-either. To sort values that have tags, pass the tags as indexes.
+either, even one that narrows `F16` or `u32` with a `where`. To sort values that have tags, pass the
+tags as indexes.
 
 demo/main.stet finds a median and the largest few. Build it with
 `stet build demo/main.stet -o tmp/demo`, and run `tmp/demo`.
@@ -88,8 +89,8 @@ These hold for the public calls, for every input of every size, in both formats 
 - Ascending keys order any two numbers as their values compare, and -0 has the key just below +0's.
   Descending keys order them the other way. Every NaN has the highest key, and no number does. So
   the numbers come out in order, and no NaN comes before one.
-- Each index moves with its value, bit for bit. Each rank is the position that the sort gives that
-  value, whether ranks are `u32`s or `Int`s.
+- Each index moves with its value, unchanged, whatever its type. Each rank is the position that the
+  sort gives that value, whether ranks are `u32`s or `Int`s.
 - Scratch space beyond the number of values is left alone.
 - No call panics if its buffers' sizes are right, and it has at most 2^32 values for `u32` ranks.
   That includes a long `sort` never running out of pages in its scratch space.
@@ -101,11 +102,11 @@ The claims are on the calls in halfsort.stet, and proved.stet has the laws that 
 The steps for each form are in proofs/.
 
 ### Where the proofs stop
-- Indexes are proved for three types: `u32`, `Int`, and a record of a `u32`, an `F64` and a `u8`.
-  Other types run the same code. To have the proofs cover yours, put a claim on your own function
-  that calls the sort.
 - The key's proof for `F16` reads the bits as IEEE 754 defines them. That it agrees with
   `F16.to_f32` is only tested, on all 65,536 bit patterns.
+- The claims about memory aren't checked for a JavaScript build.
+- That `rank` never panics is proved for `u32` and for `Int`, and not for a `Rank` in general. To
+  claim it of your own generic function, also call that with the rank types that you use.
 - Nothing is proved about speed or stack use, or that the sorts make just two passes.
 
 ### Checked on every call
@@ -117,6 +118,7 @@ changes anything.
   with a small type that stands in for `u32`.
 - test/long_arrays.stet compares the built calls with the general form on long arrays.
 - test/own_types.sh checks that a caller's own `Half` or `Rank` doesn't compile.
+- test/generic_library.sh checks that a caller's library can be proved when it's generic over them.
 - slow/largest.sh needs 17 GB of memory, so it's run by hand. It tries both sorts on 2^32 - 1 and
   2^32 values (with indexes of no size), and `u32` ranks on 2^32 - 1 and 2^32 + 1. Ranking exactly
-  2^32 values would take 32 GB, so that's proved, but has never been run.
+  2^32 values would take 32 GB, so the script leaves that to the proof.
