@@ -57,17 +57,17 @@ inline fn sort_buckets<T: Half, I: Plain>(
 
   var start = 0
   for high, count in counts {
+    // This bucket follows those of all the lower high bytes.
     invariant start == count_below(highs, high)
 
     // The buckets so far are sorted, and so are their indexes.
     invariant is_moved_up_to(values, out, places(all_keys), start)
       and is_moved_up_to(indexes, out_indexes, places(all_keys), start)
 
-    proof stable.next_bucket(highs, high)
+    proof stable.next_bucket(highs, high)  // The next one starts `count` further on.
     if count == 0 { continue }
     end = start + count
     proof bucket_is_apart(values, highs, high, start, end, order)
-    spec before = out
     sort_bucket(
       values[start..end],
       indexes[start..end],
@@ -76,8 +76,6 @@ inline fn sort_buckets<T: Half, I: Plain>(
       u8(high),
       order,
     )
-    spec lows = digits_of(values[start..end], :low, order)
-    proof bucket_is_moved(values, before, out, all_keys, lows, start, end)
     start = end
   }
 }

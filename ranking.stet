@@ -137,6 +137,7 @@ inline fn run_sweep<T: Half, R: Rank>(
   }
 
   for from in part_count * part_size..values.size {
+    // Only the last part is still being swept.
     invariant is_swept_to(slots, ranks, sweep, all_keys, next)
     invariant next == [part_size, 2 * part_size, 3 * part_size, from]
 

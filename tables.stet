@@ -113,6 +113,7 @@ inline fn steady_count(digits: [u8]) -> Size? {
   if digits[digits.size / 2] != first or digits[digits.size - 1] != first { return none }
   var steady: u16 = 0, others: u8 = 0
   for at, digit in digits {
+    // `others` notes any digit that's neither the first one nor a NaN's.
     invariant if others == 0 {
       every i in 0..at { digits[i] == first or digits[i] == 0xff }
     }

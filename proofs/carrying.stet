@@ -111,8 +111,6 @@ proof fn keys_are_apart(all_keys: [Int], lows: [Int], base: Int, start: Int, end
   require every p in start..end { all_keys[p] == base + lows[p - start] }
   claim is_apart(all_keys, lows, start, end)
 
-  prove count_below(all_keys[..all_keys.size], base) == start
-
   stable.places_split_at(all_keys, base)
   prove every p in start..end { places(all_keys)[p] == start + places(lows)[p - start] } by {
     counts_in_bucket(all_keys, lows, base, start, end, lows[p - start], all_keys.size)
@@ -147,22 +145,6 @@ proof fn counts_in_bucket(
   if n > 0 {
     counts_in_bucket(all_keys, lows, base, start, end, low, n - 1)
   }
-}
-
-proof fn bucket_is_moved<T: Exact>(
-  items: [T],
-  before: [T],
-  out: [T],
-  all_keys: [Int],
-  lows: [Int],
-  start: Int,
-  end: Int,
-) {
-  require is_apart(all_keys, lows, start, end),
-    is_moved_up_to(items, before, places(all_keys), start)
-  require out.size == before.size, every p in 0..start { identical(out[p], before[p]) }
-  require is_moved(items[start..end], out[start..end], places(lows))
-  claim is_moved_up_to(items, out, places(all_keys), end)
 }
 
 proof fn steps_are_lows<T: Half>(values: [T], high: u8, order: Order) {

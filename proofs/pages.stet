@@ -16,17 +16,6 @@ proof fn pages_follow(page_size: Int, page: Int) {
   claim page_start(0, page_size) == 0
 }
 
-proof fn pages_are_apart(page_size: Int, a: Int, b: Int) {
-  require page_size > 0
-  claim if a < b {
-    page_start(a, page_size) + page_size <= page_start(b, page_size)
-  }
-
-  claim if b < a {
-    page_start(b, page_size) + page_size <= page_start(a, page_size)
-  }
-}
-
 // The pages are inside a space of this size, and each bucket's free part is the end of its last.
 pub spec fn Pages.fit(self, size: Int) -> Bool {
   opaque
@@ -158,8 +147,6 @@ proof fn page_is_taken<T: Half>(before: Pages, pages: Pages, high: u8, space: [T
     every low in 0..256 {
       pages.count_of(space, bucket, low) == before.count_of(space, bucket, low)
     }
-  } by {
-    prove pages.count_on(count, space, bucket, low) == 0
   }
 }
 
@@ -248,9 +235,6 @@ proof fn tray_is_stored<T: Half>(
 
   (last, size) = (before.last_pages[high], before.page_size)
   start = page_start(last, size)
-  prove before.is_last_page(high, last)
-  pages_are_apart(size, 0, last)
-  pages_follow(size, last)
   prove every bucket in 0..256 { pages.is_last_page(bucket, pages.last_pages[bucket]) }
 
   // The bucket's last page has grown by the tray.

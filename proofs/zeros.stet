@@ -123,7 +123,6 @@ proof fn lanes_are_packed(
   lanes_are_packed(input, before, block, dropped, at, end, lanes, count - 1)
   next = keys_in(input)[at / 2 + count - 1]
   prove kept == kept_before(lanes, count - 1) + Int(next != dropped)
-  prove keys_in(input)[..at / 2 + count] == keys_in(input)[..at / 2 + count - 1] + [next]
   if next != dropped {
     prove block[end + 2 * kept - 2] + 256 * block[end + 2 * kept - 1] == next
   }
