@@ -1,4 +1,5 @@
-// Sorts half floats (F16) and bfloat16 values (BF16), in buffers that the caller provides.
+// Sorts half floats (F16) and bfloat16 values (BF16), or picks out a few of them by their places in
+// the sort, in buffers that the caller provides.
 //
 // Numbers are ordered by value, with -0 just below +0. NaNs come last in both orders, and values
 // that tie keep their input order.
@@ -8,6 +9,7 @@ pub module
 import ./bare
 import ./carrying
 import ./keys
+import ./leading
 import ./passes
 import ./rank_types
 import ./ranking
@@ -18,7 +20,8 @@ import ./tables
 // The types that can be sorted, which are F16 and BF16. No other type can be made one.
 pub trait Half = keys.Half
 
-// The types that ranks can be written as, which are u32 and Int. No other can be made one.
+// The types that ranks and positions can be written as, which are u32 and Int. No other can be made
+// one.
 pub trait Rank = rank_types.Rank
 
 // Either :ascending or :descending.
@@ -110,4 +113,31 @@ pub fn rank<T: Half, R: Rank>(
   } else {
     passes.rank(values, edit ranks, edit space, order)
   }
+}
+
+// Writes the numbers that `sort` would put first to `picked`, in that order, and their positions in
+// `values` to `positions`. Returns how many it wrote, which is `picked.size` unless there are fewer
+// numbers than that. It never picks a NaN, and leaves the rest of both buffers alone. This may
+// overwrite the first `picked.size` items of both scratch buffers.
+pub fn first_few<T: Half, R: Rank>(
+  values: [T],
+  edit picked: [T],
+  edit positions: [R],
+  edit scratch: [T],
+  edit position_scratch: [R],
+  order: Order = :ascending,
+) -> Size {
+  require positions.size == picked.size
+  require scratch.size >= picked.size, position_scratch.size >= picked.size
+  require values.size - 1 <= R.max_rank
+
+  count = leading.gather(values, edit picked, edit positions, order)
+  sort_with_indexes(
+    edit picked[..count],
+    edit positions[..count],
+    edit scratch,
+    edit position_scratch,
+    order,
+  )
+  count
 }

@@ -224,6 +224,24 @@ test "more values than their type has ranks for panic" {
   expect tasks.isolated(() => small_ranks(max_small_rank + 2)) fails tasks.StopReport { .. }
 }
 
+// The last value is the highest, and the rest tie.
+fn small_positions(size: Size, wanted: Size) -> List<Int> {
+  var values = zeros(size), picked = zeros(wanted), scratch = zeros(wanted)
+  var positions = List.filled(wanted, SmallRank { number: 0 }), spare = copy positions
+  values[size - 1] = F16.from_f64(1.0)
+  _ = first_few(values, edit picked, edit positions, edit scratch, edit spare, :descending)
+  positions.map(at => at.number)
+}
+
+test "positions can go up to their type's limit" {
+  expect small_positions(max_small_rank + 1, 2) == [max_small_rank, 0]
+}
+
+test "more values than their type has positions for panic, even if none are wanted" {
+  sim.allow_panics(1)
+  expect tasks.isolated(() => small_positions(max_small_rank + 2, 0)) fails tasks.StopReport { .. }
+}
+
 test "a number can be rebuilt from its key" {
   order = each(Order.all)
   for bits in 0..1 << 16 {

@@ -1,21 +1,24 @@
-// A slow model of the order, written from SPEC.md. It compares decoded numbers, and never uses
-// keys.
+// A slow model of the order, written from SPEC.md and the ticket for picking. It compares decoded
+// numbers, and never uses keys.
 
 import half { BF16, F16 }
 import ./halfsort { Half, Order }
 
 pub trait Decoded: Half + Equal {
   of_bits(bits: u16) -> Self uses nothing
+  of_number(number: F64) -> Self uses nothing
   number(self) -> F32 uses nothing
 }
 
 pub F16 is Decoded {
   fn of_bits(bits: u16) -> F16 { F16.from_bits(bits) }
+  fn of_number(number: F64) -> F16 { F16.from_f64(number) }
   fn number(self) -> F32 { @to_f32() }
 }
 
 pub BF16 is Decoded {
   fn of_bits(bits: u16) -> BF16 { BF16.from_bits(bits) }
+  fn of_number(number: F64) -> BF16 { BF16.from_f64(number) }
   fn number(self) -> F32 { @to_f32() }
 }
 
@@ -43,4 +46,9 @@ pub fn sorted_positions<T: Decoded>(values: [T], order: Order) -> List<Int> {
 
 pub fn sorted<T: Decoded>(values: [T], order: Order) -> List<T> {
   sorted_positions(values, order).map(at => values[at])
+}
+
+// The same positions, without those of the NaNs.
+pub fn number_positions<T: Decoded>(values: [T], order: Order) -> List<Int> {
+  sorted_positions(values, order).filter(at => not values[at].number().is_nan())
 }
