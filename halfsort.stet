@@ -8,6 +8,7 @@ pub module
 
 import ./bare
 import ./carrying
+import ./census
 import ./keys
 import ./leading
 import ./passes
@@ -140,4 +141,28 @@ pub fn first_few<T: Half, R: Rank>(
     order,
   )
   count
+}
+
+// How many Ints of scratch space `percentiles` needs, however many values and parts there are.
+pub const percentile_scratch_size = census.key_count
+
+// The largest whole that `percentiles` takes.
+pub const max_whole = 1_000_000_000
+
+// Returns n, which is how many of the values aren't NaNs. Unless that's 0, it sets `answers[i]` to
+// the kth number in the order, counting from 1, where k is n * parts[i] / whole, rounded up, and at
+// least 1. This may overwrite the first `percentile_scratch_size` items of `scratch`.
+pub fn percentiles<T: Half>(
+  values: [T],
+  parts: [Int],
+  whole: Int,
+  edit answers: [T],
+  edit scratch: [Int],
+  order: Order = :ascending,
+) -> Size {
+  require 1 <= whole <= max_whole, parts.all(part => 0 <= part <= whole)
+  require answers.size == parts.size, scratch.size >= percentile_scratch_size
+
+  edit space = scratch[..percentile_scratch_size]
+  census.percentiles(values, parts, whole, edit answers, edit space, order)
 }

@@ -52,3 +52,10 @@ pub fn sorted<T: Decoded>(values: [T], order: Order) -> List<T> {
 pub fn number_positions<T: Decoded>(values: [T], order: Order) -> List<Int> {
   sorted_positions(values, order).filter(at => not values[at].number().is_nan())
 }
+
+// Which of `count` numbers a part asks for, from 1. It's the first that covers that share of them.
+pub fn place_for(count: Int, part: Int, whole: Int) -> Int {
+  var place = 1
+  while i128(place) * i128(whole) < i128(count) * i128(part) { place += 1 }
+  place
+}

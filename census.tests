@@ -1,0 +1,147 @@
+import half { BF16, F16 }
+import random
+import sim
+import tasks
+import ./halfsort { percentile_scratch_size }
+import ./mixes { Mix, draw_bits }
+import ./model { Decoded }
+
+// The answers start as 7s.
+fn expect_answers<T: Decoded>(
+  values: [T],
+  parts: [Int],
+  whole: Int,
+  order: Order,
+  count: Int,
+  expected: [T],
+) {
+  var answers = List.filled(parts.size, T.of_number(7.0))
+  var scratch = List.filled(percentile_scratch_size + 3, -77)
+  expect halfsort.percentiles(values, parts, whole, edit answers, edit scratch, order) == count
+  expect answers == expected
+  expect scratch[percentile_scratch_size..] == [-77, -77, -77]
+}
+
+// Tries a case in both formats.
+fn expect_case(values: [F64], parts: [Int], whole: Int, order: Order, count: Int, answers: [F64]) {
+  expect_answers(values.map(F16.from_f64), parts, whole, order, count, answers.map(F16.from_f64))
+  expect_answers(values.map(BF16.from_f64), parts, whole, order, count, answers.map(BF16.from_f64))
+}
+
+const nan = 0.0 / 0.0
+
+test "parts can be in any order, with repeats, and NaNs aren't counted" {
+  (values, parts) = ([40.0, nan, 15.0, 50.0, 20.0, 35.0, nan], [50, 0, 100, 40, 41, 50])
+  expect_case(values, parts, 100, :ascending, 5, [35.0, 15.0, 50.0, 20.0, 35.0, 35.0])
+  expect_case(values, parts, 100, :descending, 5, [35.0, 50.0, 15.0, 40.0, 35.0, 35.0])
+}
+
+test "the order is ascending by default" {
+  var answers = [F16.from_bits(0)], scratch = List.filled(percentile_scratch_size, 0)
+  values = [3.0, 1.0, 2.0].map(F16.from_f64)
+  expect halfsort.percentiles(values, [0], 1, edit answers, edit scratch) == 3
+  expect answers == [F16.from_f64(1.0)]
+}
+
+test "places are exact, and are rounded up" {
+  values = List.filled_by(100, at => F64(100 - at))
+  expect_case(values, [7, 14, 28, 55], 100, :ascending, 100, [7.0, 14.0, 28.0, 55.0])
+  expect_case(values, [1, 2], 3, :ascending, 100, [34.0, 67.0])
+  parts = [1, 10_000_000, 10_000_001, 999_999_999]
+  expect_case(values, parts, 1_000_000_000, :ascending, 100, [1.0, 1.0, 2.0, 100.0])
+}
+
+test "zeros keep their signs, infinity is a number, and there may be no parts" {
+  (minus_zero, infinity) = (F64.from_bits(1 << 63), F64.infinity())
+  values = [0.0, infinity, minus_zero, minus_zero]
+  expect_case(values, [1, 2, 3, 4], 4, :ascending, 4, [minus_zero, minus_zero, 0.0, infinity])
+  expect_case(values, [], 4, :ascending, 4, [])
+}
+
+test "with no values, or only NaNs, nothing is written" {
+  values = List.filled(each(0, 3, block_size), nan)
+  expect_case(values, [0, 50, 100], 100, each(Order.all), 0, [7.0, 7.0, 7.0])
+}
+
+fn expect_format_like_model<T: Decoded>(values: [T], parts: [Int], whole: Int, order: Order) {
+  numbers = model.number_positions(values, order).map(at => values[at])
+  expected = parts.map(part => if numbers.is_empty() {
+    T.of_number(7.0)
+  } else {
+    numbers[model.place_for(numbers.size, part, whole) - 1]
+  })
+
+  expect_answers(values, parts, whole, order, numbers.size, expected)
+}
+
+fn expect_like_model(bits: [u16], parts: [Int], whole: Int, order: Order) {
+  expect_format_like_model(bits.map(F16.from_bits), parts, whole, order)
+  expect_format_like_model(bits.map(BF16.from_bits), parts, whole, order)
+}
+
+type Whole = Int where 1 <= it <= 1_000_000_000
+
+test "any bits and parts agree with the model" (
+  bits: List<u16>,
+  draws: List<u32>,
+  whole: Whole,
+  order: Order,
+) {
+  expect_like_model(bits, draws.map(draw => Int(draw) % (whole + 1)), whole, order)
+}
+
+fn every_part(whole: Size) -> List<Int> { List.filled_by(whole + 1, part => part) }
+
+type Length = Int where 0 <= it <= 2500
+
+test "any mix agrees with the model" (mix: Mix, size: Length, seed: Int, order: Order) {
+  expect_like_model(draw_bits(mix, size, seed), every_part(100), 100, order)
+}
+
+test "every place agrees with the model, on either side of two blocks" {
+  size = 2 * block_size + each(-1, 0, 1)
+  expect_like_model(draw_bits(each(Mix.all), size, size), every_part(size), size, each(Order.all))
+}
+
+test "every place agrees with the model when the commonest key changes from block to block" {
+  var rng = random.new(1)
+  common: [u16; 6] = [0x0000, 0x0000, 0x7fff, 0x3c00, 0x8000, 0x0000]
+  size = common.size * (block_size - 30)
+  bits = List.filled_by(size, at => if rng.below(3) == 0 {
+    u16(rng.below(1 << 16))
+  } else {
+    common[at / (block_size - 30)]
+  })
+
+  expect_like_model(bits, every_part(size), size, each(Order.all))
+}
+
+test "a shuffle of every bit pattern agrees with the model" {
+  var bits = List.filled_by(1 << 16, i => u16(i)), rng = random.new(1)
+  rng.shuffle(edit bits)
+  expect_like_model(bits, every_part(100), 100, each(Order.all))
+}
+
+fn expect_panic(parts: [Int], whole: Int, answer_count: Size, scratch_size: Size) {
+  values = List.filled(each(0, 5), F16.from_bits(0))
+  sim.allow_panics(1)
+  expect tasks.isolated(() => {
+    var answers = List.filled(answer_count, F16.from_bits(0))
+    var scratch = List.filled(scratch_size, 0)
+    halfsort.percentiles(values, parts, whole, edit answers, edit scratch)
+  }) fails tasks.StopReport { .. }
+}
+
+test "a part or a whole that's out of range panics" {
+  (part, whole) = each((101, 100), (-1, 100), (0, 0), (0, -1), (1, 1_000_000_001))
+  expect_panic([0, part], whole, 2, percentile_scratch_size)
+}
+
+test "a whole that's out of range panics even with no parts" {
+  expect_panic([], each(0, 1_000_000_001), 0, percentile_scratch_size)
+}
+
+test "too few or too many answers panic, and so does a short scratch buffer" {
+  (answer_count, missing) = each((2, 0), (4, 0), (3, 1))
+  expect_panic([1, 2, 3], 100, answer_count, percentile_scratch_size - missing)
+}
