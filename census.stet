@@ -1,7 +1,10 @@
 // Finds the number at any place in the sort from a count of every key, which takes one pass over
 // the values. Numbers that tie have the same bits, so the key is enough to rebuild the number.
 
-import ./keys { Half, Order, nan_key }
+part proofs/census
+
+import ./keys { Half, Order, keys_in, keys_of, nan_key }
+import ./stable { count_below, places }
 import ./tables { read_ahead }
 import ./zeros
 
@@ -13,6 +16,20 @@ pub const block_size = 512
 // Keys are held as pairs of bytes, as `zeros.drop` takes them.
 type Block = [u8; 2 * block_size]
 
+// Which of `count` numbers a part asks for, from 1.
+pub spec fn place_for(count: Int, part: Int, whole: Int) -> Int {
+  if whole < 1 { 1 } else { max((count * part).ceil_div(whole), 1) }
+}
+
+// The sort would put `value` in this place, from 0, and it isn't a NaN.
+pub spec fn is_number_at<T: Half>(value: T, place: Int, values: [T], order: Order) -> Bool {
+  opaque
+
+  0 <= place < values.size and keys.key(value, order) != nan_key and every i in 0..values.size {
+    if places(keys_of(values, order))[i] == place { identical(value, values[i]) }
+  }
+}
+
 // Returns how many numbers there are.
 pub fn percentiles<T: Half>(
   values: [T],
@@ -22,16 +39,33 @@ pub fn percentiles<T: Half>(
   edit table: [Int],
   order: Order,
 ) -> Size {
-  require whole >= 1, parts.all(part => 0 <= part <= whole)
+  spec all_keys = keys_of(values, order)
+
   require answers.size == parts.size, table.size == key_count
+  proved require whole >= 1, parts.all(part => 0 <= part <= whole)
+  claim result == count_below(all_keys, nan_key)
+  claim if result == 0 { identical(answers, old answers) }
+  claim if result > 0 {
+    every i in 0..parts.size {
+      is_number_at(answers[i], place_for(result, parts[i], whole) - 1, values, order)
+    }
+  }
+
+  claim never panics
 
   count_keys(values, edit table, order)
-  add_up(edit table)
+  add_up(edit table, proof_only(all_keys))
   number_count = table[nan_key - 1]
   if number_count == 0 { return 0 }
   for at, part in parts {
+    invariant every i in 0..at {
+      is_number_at(answers[i], place_for(number_count, parts[i], whole) - 1, values, order)
+    }
+
     place = max(number_count.mul_div(part, whole, :ceiling) else never, 1)
     key = table.partition_point(total => total < place)
+    prove place == place_for(number_count, part, whole) and place <= number_count
+    proof key_is_at(values, key, place - 1, order)
     answers[at] = keys.number_with<T>(u16(key), order)
   }
 
@@ -43,41 +77,91 @@ pub fn percentiles<T: Half>(
 // tables would also cure that, but bell-shaped values take twice as long in four, as they miss the
 // cache.
 simd fn count_keys<T: Half>(values: [T], edit counts: [Int], order: Order) {
+  spec all_keys = keys_of(values, order)
+
   require counts.size == key_count
+  claim are_counts_of(counts, all_keys)
+  claim never panics
 
   counts.fill(0)
   var block: Block = [0; 2 * block_size], common: u16 = 0
   for index in 0..values.size / block_size {
+    invariant are_counts_of(counts, all_keys[..index * block_size])
+
     at = index * block_size
     load_keys(values[at..at + block_size], edit block, order)
     (guess, kept) = drop_common_key(edit block, common)
     common = guess
+    proof block_is_split(all_keys, at, keys_in(block[..2 * kept]), common)
     counts[common] += block_size - kept
 
     // Ask for a later block a little at a time, however few keys this one has left.
     step = block_size / max(kept / 8, 1)
-    for group in 0..kept / 8 {
-      values.prefetch(at + step * group + read_ahead)
-      for k in 0..8 { counts[block.load_le16(2 * (8 * group + k))] += 1 }
-    }
-
-    for k in kept / 8 * 8..kept { counts[block.load_le16(2 * k)] += 1 }
+    add_keys(
+      block[..2 * kept],
+      edit counts,
+      group => values.prefetch(at + step * group + read_ahead),
+    )
   }
 
   for at in values.size / block_size * block_size..values.size {
+    invariant are_counts_of(counts, all_keys[..at])
+
+    proof stable.one_more(all_keys, at)
     counts[keys.key(values[at], order)] += 1
   }
 }
 
 inline fn load_keys<T: Half>(values: [T], edit block: Block, order: Order) {
   require values.size == block_size
+  claim keys_in(block) == keys_of(values, order)
+  claim never panics
 
-  for k in 0..block_size { block.store_le16(2 * k, keys.key(values[k], order)) }
+  for k in 0..block_size {
+    invariant every i in 0..k {
+      block[2 * i] + 256 * block[2 * i + 1] == keys_of(values, order)[i]
+    }
+
+    block.store_le16(2 * k, keys.key(values[k], order))
+  }
+}
+
+// Counts each key in `bytes`, and calls `before_group` before each eight of them.
+inline fn add_keys(bytes: [u8], edit counts: [Int], before_group: fn(Int)) {
+  spec added = keys_in(bytes)
+
+  require counts.size == key_count
+  proved require every key in 0..key_count { 0 <= counts[key] <= Size.max_items() }
+  claim have_grown_by(old counts, counts, added)
+
+  size = bytes.size / 2
+  for group in 0..size / 8 {
+    invariant have_grown_by(old counts, counts, added[..8 * group])
+
+    before_group(group)
+    for k in 0..8 {
+      invariant have_grown_by(old counts, counts, added[..8 * group + k])
+
+      proof stable.one_more(added, 8 * group + k)
+      counts[bytes.load_le16(2 * (8 * group + k))] += 1
+    }
+  }
+
+  for k in size / 8 * 8..size {
+    invariant have_grown_by(old counts, counts, added[..k])
+
+    proof stable.one_more(added, k)
+    counts[bytes.load_le16(2 * k)] += 1
+  }
 }
 
 // Guesses the block's commonest key, which is either the last guess or the key in its middle, and
 // drops that if it's common enough. Returns the guess, and how many keys are left at the front.
 inline fn drop_common_key(edit block: Block, last_guess: u16) -> (u16, Size) {
+  claim result.1 <= block_size
+  claim is_whole_or_without(keys_in(old block), keys_in(block[..2 * result.1]), result.0)
+  claim never panics
+
   middle = block.load_le16(2 * (block_size / 2))
   (last_count, middle_count) = (count_copies(block, last_guess), count_copies(block, middle))
   guess = if middle_count > last_count { middle } else { last_guess }
@@ -92,9 +176,20 @@ inline fn count_copies(block: Block, key: u16) -> u16 {
 }
 
 // Turns each key's count into the number of values with that key or a lower one.
-fn add_up(edit table: [Int]) {
+fn add_up(edit table: [Int], all_keys: ProofOnly<List<Int>>) {
+  proved require are_counts_of(table, all_keys), all_keys.all(key => key >= 0)
+  proved require all_keys.size <= Size.max_items()
+  claim every key in 0..key_count { table[key] == count_below(all_keys, key + 1) }
+  claim never panics
+
   var total = 0
   for key in 0..table.size {
+    invariant total == count_below(all_keys, key)
+    invariant every k in 0..key_count {
+      table[k] == if k < key { count_below(all_keys, k + 1) } else { all_keys.count_of(k) }
+    }
+
+    proof stable.next_bucket(all_keys, key)
     total += table[key]
     table[key] = total
   }

@@ -8,7 +8,7 @@ pub module
 
 import ./bare
 import ./carrying
-import ./census
+import ./census { is_number_at, place_for }
 import ./keys
 import ./leading
 import ./passes
@@ -35,6 +35,11 @@ pub inline fn key<T: Half>(value: T, order: Order = :ascending) -> u16 { keys.ke
 // For claims: the position that a stable sort by `key` gives each of the values.
 pub spec fn sorted_places<T: Half>(values: [T], order: Order) -> [Int] {
   stable.places(keys.keys_of(values, order))
+}
+
+// For claims: how many of the values aren't NaNs.
+pub spec fn count_numbers<T: Half>(values: [T], order: Order) -> Int {
+  stable.count_below(keys.keys_of(values, order), keys.nan_key)
 }
 
 // Sorts the values. This may overwrite the first `values.size` items of `scratch`.
@@ -162,6 +167,19 @@ pub fn percentiles<T: Half>(
 ) -> Size {
   require 1 <= whole <= max_whole, parts.all(part => 0 <= part <= whole)
   require answers.size == parts.size, scratch.size >= percentile_scratch_size
+  claim result == count_numbers(values, order)
+  claim if result == 0 { identical(answers, old answers) }
+  claim if result > 0 {
+    every i in 0..parts.size {
+      is_number_at(answers[i], place_for(result, parts[i], whole) - 1, values, order)
+    }
+  }
+
+  claim identical(scratch[percentile_scratch_size..], (old scratch)[percentile_scratch_size..])
+  claim never panics
+  claim terminates
+  claim never allocates
+  claim never frees
 
   edit space = scratch[..percentile_scratch_size]
   census.percentiles(values, parts, whole, edit answers, edit space, order)

@@ -230,6 +230,16 @@ fn call_each_function<T: Half>(input: [T], order: Order) {
   var records = List.filled(input.size, Record { id: 0, weight: 0.0, flag: 0 })
   var record_scratch = copy records
   halfsort.sort_with_indexes(edit values, edit records, edit scratch, edit record_scratch, order)
+
+  var answers = [T.from_bit_pattern(0); 2], table = List.filled(halfsort.percentile_scratch_size, 0)
+  _ = halfsort.percentiles(
+    input,
+    [0, 1_000_000_000],
+    1_000_000_000,
+    edit answers,
+    edit table,
+    order,
+  )
 }
 
 // A public generic function with no claim has the claims of all that it calls proved for any types,

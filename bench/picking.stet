@@ -69,6 +69,7 @@ fn time_percentiles<T: Half>(readings: [T], parts: [Int]) -> (F64, F64) {
   var values = copy readings, scratch = copy readings
   var table = List.filled(halfsort.percentile_scratch_size, 0)
   picking = best_time(9, () => {
+    // allow(slow-guard): Checking the parts is some of the work that's being timed.
     _ = halfsort.percentiles(readings, parts, 100, edit values[..parts.size], edit table)
   })
 

@@ -1,0 +1,57 @@
+// Why the counts are right though some keys are dropped, and why their totals lead to each place.
+
+part of census
+
+spec fn are_counts_of(counts: [Int], counted: [Int]) -> Bool {
+  counts.size == key_count and every key in 0..key_count { counts[key] == counted.count_of(key) }
+}
+
+spec fn have_grown_by(before: [Int], counts: [Int], added: [Int]) -> Bool {
+  before.size == key_count
+    and counts.size == key_count
+    and every key in 0..key_count { counts[key] == before[key] + added.count_of(key) }
+}
+
+spec fn is_whole_or_without(block: [Int], kept: [Int], dropped: Int) -> Bool {
+  kept == block or kept == block.filter(key => key != dropped)
+}
+
+// Each key of the block at `at` was either kept, or is one of the copies that were dropped.
+proof fn block_is_split(all_keys: [Int], at: Int, kept: [Int], dropped: Int) {
+  require 0 <= at, at + block_size <= all_keys.size
+  require is_whole_or_without(all_keys[at..at + block_size], kept, dropped)
+  claim every key in 0..key_count {
+    all_keys[..at + block_size].count_of(key)
+      == all_keys[..at].count_of(key)
+        + kept.count_of(key)
+        + if key == dropped { block_size - kept.size } else { 0 }
+  }
+
+  block = all_keys[at..at + block_size]
+  prove every key in 0..key_count {
+    block.count_of(key)
+      == kept.count_of(key) + if key == dropped { block_size - kept.size } else { 0 }
+  }
+
+  prove all_keys[..at + block_size] == all_keys[..at] + block
+}
+
+// A key's values take the places that follow those of all the lower keys.
+proof fn key_is_at<T: Half>(values: [T], key: Int, place: Int, order: Order) {
+  spec all_keys = keys_of(values, order)
+
+  require 0 <= key < nan_key, count_below(all_keys, key) <= place < count_below(all_keys, key + 1)
+
+  claim is_number_at(keys.number_with<T>(u16(key), order), place, values, order)
+
+  stable.places_split_at(all_keys, key)
+  stable.places_split_at(all_keys, key + 1)
+  stable.next_bucket(all_keys, key)
+  prove all_keys.has(key)
+  if all_keys.find(key) is some(i) { keys.numbers_are_rebuilt(values[i], order) }
+  prove every i in 0..values.size {
+    if places(all_keys)[i] == place { identical(keys.number_with<T>(u16(key), order), values[i]) }
+  } by {
+    keys.numbers_are_rebuilt(values[i], order)
+  }
+}
