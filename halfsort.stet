@@ -136,13 +136,39 @@ pub fn first_few<T: Half, R: Rank>(
   require positions.size == picked.size
   require scratch.size >= picked.size, position_scratch.size >= picked.size
   require values.size - 1 <= R.max_rank
+  claim result == min(picked.size, count_numbers(values, order))
+  claim every place in 0..result {
+    at = positions[place].as_int()
+    0 <= at < values.size
+      and sorted_places(values, order)[at] == place
+      and identical(picked[place], values[at])
+      and key(picked[place], order) != keys.nan_key
+  }
+
+  claim identical(picked[result..], (old picked)[result..])
+  claim identical(positions[result..], (old positions)[result..])
+  claim identical(scratch[picked.size..], (old scratch)[picked.size..])
+  claim identical(position_scratch[picked.size..], (old position_scratch)[picked.size..])
+  claim never panics
+  claim terminates
+  claim never allocates
+  claim never frees
 
   count = leading.gather(values, edit picked, edit positions, order)
+  spec (gathered, sources) = (picked[..count], positions[..count])
   sort_with_indexes(
     edit picked[..count],
     edit positions[..count],
     edit scratch,
     edit position_scratch,
+    order,
+  )
+  proof leading.sorting_finishes(
+    values,
+    gathered,
+    sources,
+    picked[..count],
+    positions[..count],
     order,
   )
   count

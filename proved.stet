@@ -221,11 +221,20 @@ fn call_each_function<T: Half>(input: [T], order: Order) {
   halfsort.sort_with_indexes(edit values, edit narrow, edit scratch, edit narrow_scratch, order)
   if input.size <= 1 << 32 {
     halfsort.rank(input, edit narrow, edit narrow_scratch, order)
+    _ = halfsort.first_few(
+      input,
+      edit values,
+      edit narrow,
+      edit scratch,
+      edit narrow_scratch,
+      order,
+    )
   }
 
   var wide = List.filled(input.size, 0), wide_scratch = List.filled(input.size, 0)
   halfsort.sort_with_indexes(edit values, edit wide, edit scratch, edit wide_scratch, order)
   halfsort.rank(input, edit wide, edit wide_scratch, order)
+  _ = halfsort.first_few(input, edit values, edit wide, edit scratch, edit wide_scratch, order)
 
   var records = List.filled(input.size, Record { id: 0, weight: 0.0, flag: 0 })
   var record_scratch = copy records
