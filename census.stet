@@ -23,8 +23,6 @@ pub spec fn place_for(count: Int, part: Int, whole: Int) -> Int {
 
 // The sort would put `value` in this place, from 0, and it isn't a NaN.
 pub spec fn is_number_at<T: Half>(value: T, place: Int, values: [T], order: Order) -> Bool {
-  opaque
-
   0 <= place < values.size and keys.key(value, order) != nan_key and every i in 0..values.size {
     if places(keys_of(values, order))[i] == place { identical(value, values[i]) }
   }

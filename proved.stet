@@ -1,6 +1,7 @@
 // The package's laws, stated for both formats.
 
 import half { BF16, F16 }
+import ./census
 import ./counting
 import ./halfsort { Half, Order, key }
 import ./keys
@@ -182,6 +183,89 @@ pub fn ranks_and_sources<T: Half>(input: [T], order: Order) -> (List<Int>, List<
   (ranks, sources)
 }
 
+// The picking calls claim places too. These put each beside a real sort of the same values.
+
+// Returns the first few and their positions, and then all of the sorted values and theirs.
+pub fn picked_and_sorted<T: Half>(
+  input: [T],
+  wanted: Size,
+  order: Order,
+) -> (List<T>, List<Int>, List<T>, List<Int>) {
+  require wanted <= Size.max_items()
+  claim result.0.size == min(wanted, halfsort.count_numbers(input, order))
+  claim identical(result.0, result.2[..result.0.size]) and result.1 == result.3[..result.0.size]
+  claim never panics
+
+  var picked = List.filled(wanted, T.from_bit_pattern(0)), few_scratch = copy picked
+  var positions = List.filled(wanted, 0), position_scratch = copy positions
+  count = halfsort.first_few(
+    input,
+    edit picked,
+    edit positions,
+    edit few_scratch,
+    edit position_scratch,
+    order,
+  )
+
+  var values = copy input, scratch = copy input
+  var sources = List.filled_by(input.size, i => i), index_scratch = List.filled(input.size, 0)
+  halfsort.sort_with_indexes(edit values, edit sources, edit scratch, edit index_scratch, order)
+  (copy picked[..count], copy positions[..count], values, sources)
+}
+
+// The kth of `count` numbers is the first that reaches this share of them.
+spec fn is_first_to_reach(k: Int, count: Int, part: Int, whole: Int) -> Bool {
+  k * whole >= count * part and (k == 1 or (k - 1) * whole < count * part)
+}
+
+// Returns the count of numbers, the answers and the sorted values.
+pub fn percentiles_and_sorted<T: Half>(
+  input: [T],
+  parts: [Int],
+  whole: Int,
+  order: Order,
+) -> (Int, List<T>, List<T>) {
+  require 1 <= whole <= 1_000_000_000, parts.all(part => 0 <= part <= whole)
+  claim result.0 == halfsort.count_numbers(input, order)
+  claim result.1.size == parts.size and result.2.size == input.size
+  claim every i in 0..parts.size {
+    every k in 1..result.0 + 1 {
+      if is_first_to_reach(k, result.0, parts[i], whole) { identical(result.1[i], result.2[k - 1]) }
+    }
+  }
+
+  claim if result.0 > 0 { result.1.all(answer => key(answer, order) != 0xffff) }
+  claim never panics
+
+  var answers = List.filled(parts.size, T.from_bit_pattern(0))
+  var table = List.filled(halfsort.percentile_scratch_size, 0)
+  count = halfsort.percentiles(input, parts, whole, edit answers, edit table, order)
+
+  var values = copy input, scratch = copy input
+  halfsort.sort(edit values, edit scratch, order)
+  prove every i in 0..parts.size {
+    every k in 1..count + 1 {
+      if is_first_to_reach(k, count, parts[i], whole) { identical(answers[i], values[k - 1]) }
+    }
+  } by {
+    only_one_is_first(k, count, parts[i], whole)
+    census.number_is_in_sorted(answers[i], k - 1, input, values, order)
+  }
+
+  (count, answers, values)
+}
+
+proof fn only_one_is_first(k: Int, count: Int, part: Int, whole: Int) {
+  require k >= 1, whole >= 1
+  claim is_first_to_reach(k, count, part, whole) == (k == census.place_for(count, part, whole))
+}
+
+// Both calls count by keys, and that leaves out just the NaNs.
+pub proof fn only_nans_are_missing(a: [F16], b: [BF16], order: Order) {
+  claim halfsort.count_numbers(a, order) == a.count(x => not is_nan(x))
+  claim halfsort.count_numbers(b, order) == b.count(x => not x.to_f32().is_nan())
+}
+
 // `rank` states its claim through `as_int`, so that has to be the number that a caller sees.
 pub proof fn ranks_are_plain_numbers(narrow: u32, wide: Int) {
   claim Rank.as_int(narrow) == narrow and Rank.as_int(wide) == wide
@@ -213,6 +297,8 @@ fn call_each_function<T: Half>(input: [T], order: Order) {
   _ = sorted(input, copy input, order)
   _ = sorted_with_positions(input, order)
   _ = ranks_and_sources(input, order)
+  _ = picked_and_sorted(input, 50, order)
+  _ = percentiles_and_sorted(input, [50], 100, order)
 
   var values = copy input, scratch = copy input
   halfsort.sort(edit values, edit scratch, order)
@@ -239,29 +325,21 @@ fn call_each_function<T: Half>(input: [T], order: Order) {
   var records = List.filled(input.size, Record { id: 0, weight: 0.0, flag: 0 })
   var record_scratch = copy records
   halfsort.sort_with_indexes(edit values, edit records, edit scratch, edit record_scratch, order)
-
-  var answers = [T.from_bit_pattern(0); 2], table = List.filled(halfsort.percentile_scratch_size, 0)
-  _ = halfsort.percentiles(
-    input,
-    [0, 1_000_000_000],
-    1_000_000_000,
-    edit answers,
-    edit table,
-    order,
-  )
 }
 
 // A public generic function with no claim has the claims of all that it calls proved for any types,
 // from what their traits claim. A caller's generic library needs that, and it covers every type of
-// index. So don't give this a claim. `rank` is left to test/generic_library.sh, since Rank doesn't
-// claim that `from_int` never panics.
-pub fn sort_any_types<T: Half, I: Plain>(
+// index. So don't give this a claim. `rank` and `first_few` are left to test/generic_library.sh and
+// slow/generic_picking.sh, since Rank doesn't claim that `from_int` never panics.
+pub fn call_with_any_types<T: Half, I: Plain>(
   edit values: [T],
   edit indexes: [I],
   edit scratch: [T],
   edit index_scratch: [I],
+  edit table: [Int],
   order: Order,
 ) {
   halfsort.sort(edit values, edit scratch, order)
   halfsort.sort_with_indexes(edit values, edit indexes, edit scratch, edit index_scratch, order)
+  _ = halfsort.percentiles(values, [50], 100, edit scratch, edit table, order)
 }

@@ -55,3 +55,28 @@ proof fn key_is_at<T: Half>(values: [T], key: Int, place: Int, order: Order) {
     keys.numbers_are_rebuilt(values[i], order)
   }
 }
+
+pub proof fn number_is_in_sorted<T: Half>(
+  value: T,
+  place: Int,
+  values: [T],
+  sorted: [T],
+  order: Order,
+) {
+  spec all_keys = keys_of(values, order)
+
+  require stable.is_moved(values, sorted, places(all_keys)),
+    is_number_at(value, place, values, order)
+
+  claim identical(value, sorted[place])
+
+  place_is_filled(all_keys, place)
+}
+
+proof fn place_is_filled(all_keys: [Int], place: Int) {
+  require 0 <= place < all_keys.size
+  claim any i in 0..all_keys.size { places(all_keys)[i] == place }
+
+  stable.places_are_stable_order(all_keys)
+  stable.every_position_is_filled(all_keys, places(all_keys))
+}
