@@ -6,10 +6,13 @@ set -eu
 stet build slow/largest.stet -o tmp/largest
 
 # It has to be the call's own check that stops this, and not a lack of memory.
-if tmp/largest too-many 2>tmp/largest.log || ! grep -q "require.*max_rank" tmp/largest.log; then
-  echo "FAILED: rank refuses 2^32 + 1 values"
-  exit 1
-fi
+for call in rank first_few; do
+  if tmp/largest $call 2>tmp/largest.log || ! grep -q "require.*max_rank" tmp/largest.log; then
+    echo "FAILED: $call refuses 2^32 + 1 values"
+    exit 1
+  fi
 
-echo "passed: rank refuses 2^32 + 1 values"
+  echo "passed: $call refuses 2^32 + 1 values"
+done
+
 tmp/largest

@@ -2,7 +2,7 @@
 // out. largest.sh builds and runs it.
 
 import half { F16 }
-import halfsort
+import halfsort { Rank }
 
 const limit = 1 << 32
 
@@ -47,6 +47,29 @@ fn ranks_as_u32(size: Size) -> Bool {
   ranks[0] == size - 1 and every at in 1..size { ranks[at] == at - 1 }
 }
 
+// The last two values are the highest, and the rest tie.
+fn picks_the_last<R: Rank>(size: Size) -> Bool {
+  var values = zeros(size), picked = zeros(3), scratch = zeros(3)
+  var positions = [R.from_int(7); 3], spare = copy positions
+  values[size - 2..].fill(F16.from_f64(1.0))
+  halfsort.first_few(values, edit picked, edit positions, edit scratch, edit spare, :descending)
+      == 3
+    and positions.map(at => at.as_int()) == [size - 2, size - 1, 0]
+}
+
+// One key's count passes 2^32, and the size times a part passes 2^63. All are zeros but the last
+// eleven, so one part in a billion is the difference between the two answers.
+fn finds_percentiles() -> Bool {
+  (size, whole) = (10_000_000_001, 1_000_000_000)
+  (zero, one) = (F16.from_bits(0), F16.from_f64(1.0))
+  var values = zeros(size), answers = zeros(4)
+  var scratch = List.filled(halfsort.percentile_scratch_size, 0)
+  values[size - 11..].fill(one)
+  parts = [0, whole - 2, whole - 1, whole]
+  halfsort.percentiles(values, parts, whole, edit answers, edit scratch) == size
+    and answers == [zero, zero, one, one]
+}
+
 fn report(what: Str, has_passed: Bool) -> Bool {
   Console.print("{if has_passed { "passed" } else { "FAILED" }}: {what}")
   has_passed
@@ -54,9 +77,9 @@ fn report(what: Str, has_passed: Bool) -> Bool {
 
 // Ranking exactly 2^32 values would take 32 GB, so halfsort.tests tries that on a smaller limit.
 fn main() -> u8 {
-  // This should panic.
-  if Env.args() is [argument] and "{argument}" == "too-many" {
-    _ = ranks_as_u32(limit + 1)
+  // Given a call's name, this gives it too many values, and should panic.
+  if Env.args() is [call] {
+    _ = if "{call}" == "rank" { ranks_as_u32(limit + 1) } else { picks_the_last<u32>(limit + 1) }
     return 0
   }
 
@@ -66,6 +89,9 @@ fn main() -> u8 {
     report("sort_with_indexes, 2^32 - 1 values", sorts_with_empty_indexes(limit - 1)),
     report("sort_with_indexes, 2^32 values", sorts_with_empty_indexes(limit)),
     report("rank, 2^32 - 1 values", ranks_as_u32(limit - 1)),
+    report("first_few, 2^32 values with u32 positions", picks_the_last<u32>(limit)),
+    report("first_few, 2^32 + 5 values with Int positions", picks_the_last<Int>(limit + 5)),
+    report("percentiles, 10,000,000,001 values", finds_percentiles()),
   ]
 
   if results.has(false) { 1 } else { 0 }

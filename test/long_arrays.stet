@@ -28,6 +28,28 @@ fn draw<T: Half>(shape: Shape, size: Size, from_number: fn(F64) -> T) -> List<T>
   })
 }
 
+// `sources` has the input position of each of the sorted values.
+fn picks_agree<T: Half + Equal>(input: [T], sorted: [T], sources: [u32], order: Order) -> Bool {
+  count = sorted.partition_point(value => halfsort.key(value) != 0xffff)
+  for wanted in [50, input.size / 2, input.size + 1] {
+    var picked = List.filled(wanted, T.from_bit_pattern(0)), scratch = copy picked
+    var positions = List.filled(wanted, u32(0)), spare = copy positions
+    end = halfsort.first_few(input, edit picked, edit positions, edit scratch, edit spare, order)
+    if end != min(wanted, count)
+        or picked[..end] != sorted[..end]
+        or positions[..end] != sources[..end] {
+      return false
+    }
+  }
+
+  // With the count as the whole, each part is its own place.
+  parts = List.filled_by(count, at => at + 1)
+  var answers = List.filled(count, T.from_bit_pattern(0))
+  var table = List.filled(halfsort.percentile_scratch_size, -1)
+  halfsort.percentiles(input, parts, count, edit answers, edit table, order) == count
+    and answers == sorted[..count]
+}
+
 fn agrees<T: Half + Equal>(input: [T], order: Order) -> Bool {
   positions = List.filled_by(input.size, at => u32(at))
   (spare, spare_indexes) = ([T.from_bit_pattern(0x1234); 100], [u32(77); 100])
@@ -45,6 +67,7 @@ fn agrees<T: Half + Equal>(input: [T], order: Order) -> Bool {
     and carried == sorted
     and indexes == sources
     and sources.map(source => ranks[source]) == positions
+    and picks_agree(input, sorted, sources, order)
     and scratch[input.size..] == spare
     and index_scratch[input.size..] == spare_indexes
 }
