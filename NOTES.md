@@ -23,8 +23,8 @@ None.
   any method.
 - The scratch space for picking may depend on how many answers are wanted, but may not grow with the
   number of values.
-- Picking has to be quicker than copying and sorting, for the best 50 of 128,000 scores, and for 3 or
-  101 percentiles of 16 million readings. That goes for values that are shuffled, already sorted
+- Picking has to be quicker than copying and sorting, for the best 50 of 128,000 scores, and for 3
+  or 101 percentiles of 16 million readings. That goes for values that are shuffled, already sorted
   either way, or half zeros.
 - No arrangement of the values may make the time to pick grow with their number times the number
   wanted.

@@ -1,6 +1,7 @@
 # halfsort
 A Stet package that sorts half floats (`F16`) and bfloat16 values (`BF16`). It's a stable radix
-sort, in two byte-wide passes, and works only in the buffers that you give it.
+sort, in two byte-wide passes, and works only in the buffers that you give it. It can also pick the
+first few values, or percentiles, without sorting.
 
 Numbers are ordered by value, with -0 just below +0. NaNs come last in both orders, and tie with
 each other. Values that tie keep their input order, and no value's bits are changed.
@@ -27,6 +28,19 @@ fn main() {
   var ranks = List.filled(scores.size, u32(0))
   halfsort.rank(scores, edit ranks, edit row_scratch)
   Console.print("{ranks}")  // [1, 0, 3, 2]
+
+  // The best two and their rows, in buffers that hold just two.
+  var top = [F16.from_bits(0); 2], top_scratch = copy top
+  var top_rows = [u32(0); 2], spare = copy top_rows
+  count =
+    halfsort.first_few(scores, edit top, edit top_rows, edit top_scratch, edit spare, :descending)
+  Console.print("{top[..count]} {top_rows[..count]}")  // [8, 0.5] [2, 0]
+
+  // The median and the 90th percentile.
+  var answers = [F16.from_bits(0); 2], table = List.filled(halfsort.percentile_scratch_size, 0)
+  if halfsort.percentiles(scores, [50, 90], 100, edit answers, edit table) > 0 {
+    Console.print("{answers}")  // [0.5, 8]
+  }
 }
 ```
 
@@ -35,18 +49,39 @@ fn main() {
 | `sort(values, scratch)` | Sorts the values. |
 | `sort_with_indexes(values, indexes, scratch, index_scratch)` | Also moves each index with its value. An index can be any plain type, even a small record. |
 | `rank(values, ranks, scratch)` | Leaves the values alone, and writes the position, from 0, that `sort` would give each. Ranks and their scratch are `u32`s, for up to 2^32 values, or `Int`s, for any number. |
+| `first_few(values, picked, positions, scratch, position_scratch)` | Writes the numbers that `sort` would put first, in that order, with their positions in the input, from 0. Returns how many it wrote. |
+| `percentiles(values, parts, whole, answers, scratch)` | Writes the number at each part of the whole, such as 90 of 100. Returns how many numbers there are. |
 | `key(value)` | Returns the `u16` that the value is sorted by, for merging or searching sorted arrays. |
 
 Each takes `:ascending`, which is the default, or `:descending` as its last argument. There must be
-exactly one index or rank for each value. A scratch buffer must be at least as long as the values,
-and what it holds beforehand doesn't matter.
+exactly one index or rank for each value. To sort or rank, a scratch buffer must be at least as long
+as the values. What any scratch buffer holds beforehand doesn't matter.
 
 Your own code can be generic over `halfsort.Half` and `halfsort.Rank`, but it can't add a type to
 either, even one that narrows `F16` or `u32` with a `where`. To sort values that have tags, pass the
 tags as indexes.
 
-demo/main.stet finds a median and the largest few. Build it with
+demo/main.stet finds percentiles and the largest few. Build it with
 `stet build demo/main.stet -o tmp/demo`, and run `tmp/demo`.
+
+### Picking
+`first_few` and `percentiles` only read the values. A NaN is a missing reading, so they never pick
+or count one. Infinities are numbers.
+
+For `first_few`:
+- The length of `picked` is how many you want, which may be 0, or more than there are values.
+  `positions` must be the same length, and both scratch buffers at least that long.
+- Where the cut falls among ties, the earliest in the input are picked.
+- With fewer numbers than you want, it writes them all, and leaves the rest of both buffers alone.
+- Positions and their scratch are `u32`s, for up to 2^32 values, or `Int`s, for any number.
+
+For `percentiles`:
+- The whole is from 1 to 1,000,000,000, and each part is from 0 to the whole. There may be any
+  number of parts, in any order, with repeats, and `answers` must have one item for each.
+- With n numbers, a part's answer is the kth in the order, counting from 1, where k is
+  n × part ÷ whole, rounded up, and at least 1. That's exact, and nothing is interpolated.
+- If n is 0, it writes no answers.
+- The scratch space is at least `percentile_scratch_size` `Int`s, which is 65,536, or 512 KB.
 
 ## How it works
 The sorts always make two byte-wide passes, in a form that suits the array's size.
@@ -61,6 +96,11 @@ The sorts always make two byte-wide passes, in a form that suits the array's siz
 
 `Int` ranks are counted in the scratch space from 2^32 values too. A long `sort` uses about 50 KB of
 stack, and the other calls use about 12 KB at most.
+
+`first_few` counts the keys twice, a byte at a time, to find where the cut falls. Then it copies out
+what makes the cut, and sorts only that (leading.stet). `percentiles` counts every key in one pass,
+and searches the running totals for each part (census.stet). So each takes time for the values plus
+time for the answers, however the values are arranged.
 
 ## Speed
 On one core of an Intel Xeon (Emerald Rapids, 2.5 GHz), in either format:
@@ -82,6 +122,22 @@ takes at least 0.1 µs, so the standard sort is faster below about 12 values, an
 that's already in order. To compare the two at any size, build with
 `stet build bench/main.stet -o tmp/bench`, and run `tmp/bench 1000000`.
 
+### Picking against copying and sorting
+These are for bell-shaped values in either format, on one core of an Emerald Rapids at 2.1 GHz.
+
+| Values | Best 50 of 128,000 | By sorting | 3 or 101 percentiles of 16 million | By sorting |
+|-|-|-|-|-|
+| Shuffled | 0.14 to 0.17 ms | 0.47 to 0.56 ms | 10 to 15 ms | 37 to 51 ms |
+| Sorted either way | 0.06 to 0.08 ms | 0.44 to 0.49 ms | 8 to 12 ms | 45 to 54 ms |
+| Half zeros | 0.14 to 0.17 ms | 0.44 to 0.49 ms | 9 to 13 ms | 24 to 37 ms |
+
+In about one run in six, picking took up to twice those times, and was still the quicker. To time
+them, build with `stet build bench/picking.stet -o tmp/picking`, and run `tmp/picking`.
+
+Sorting is quicker for some other jobs. `percentiles` takes at least 40 µs, which would sort about
+15,000 values. `first_few` takes at least 1.3 µs, and stops paying once you want more than about a
+tenth of the values.
+
 ## What's proved
 These hold for the public calls, for every input of every size, in both formats and both orders.
 - Both sorts put each value where a stable sort by key would. The output is a permutation of the
@@ -91,12 +147,20 @@ These hold for the public calls, for every input of every size, in both formats 
   the numbers come out in order, and no NaN comes before one.
 - Each index moves with its value, unchanged, whatever its type. Each rank is the position that the
   sort gives that value, whether ranks are `u32`s or `Int`s.
-- Scratch space beyond the number of values is left alone.
-- No call panics if its buffers' sizes are right, and it has at most 2^32 values for `u32` ranks.
-  That includes a long `sort` never running out of pages in its scratch space.
+- `first_few` writes as many numbers as are wanted, or all that there are, and returns that count.
+  Each value and position is what the full sort has at that place, bit for bit, and no value is a
+  NaN. The rest of both buffers is left alone.
+- `percentiles` returns how many of the values aren't NaNs. Each answer is what the full sort has at
+  that part's exact place, bit for bit, and isn't a NaN. With no numbers, the answers are left
+  alone.
+- Scratch space beyond the documented size is left alone.
+- No call panics if its buffers' sizes are right, its parts and whole are in range, and it has at
+  most 2^32 values for `u32` ranks or positions. That includes a long `sort` never running out of
+  pages in its scratch space.
 - No call allocates or frees memory, or runs forever.
 
 The general form's pair-at-a-time counting pass is also proved to give a plain loop's counts.
+Ranking and picking can't change the values, since the compiler only lets them read those.
 
 The claims are on the calls in halfsort.stet, and proved.stet has the laws that follow from them.
 The steps for each form are in proofs/.
@@ -105,20 +169,23 @@ The steps for each form are in proofs/.
 - The key's proof for `F16` reads the bits as IEEE 754 defines them. That it agrees with
   `F16.to_f32` is only tested, on all 65,536 bit patterns.
 - The claims about memory aren't checked for a JavaScript build.
-- That `rank` never panics is proved for `u32` and for `Int`, and not for a `Rank` in general. To
-  claim it of your own generic function, also call that with the rank types that you use.
+- That `rank` and `first_few` never panic is proved for `u32` and for `Int`, and not for a `Rank` in
+  general. To claim it of your own generic function, also call that with the rank types that you
+  use.
 - Nothing is proved about speed or stack use, or that the sorts make just two passes.
 
 ### Checked on every call
-The buffers' sizes, and the limit on `u32` ranks. A call that gets one wrong panics before it
-changes anything.
+The buffers' sizes, the ranges of the parts and the whole, and the limit on `u32` ranks and
+positions. A call that gets one wrong panics before it changes anything.
 
 ### Tested
-- The tests compare each form with a comparison sort of decoded values. They try the limit on ranks
-  with a small type that stands in for `u32`.
+- The tests compare each form, and both picking calls, with a comparison sort of decoded values.
+  They try the limit on ranks and positions with a small type that stands in for `u32`.
 - test/long_arrays.stet compares the built calls with the general form on long arrays.
 - test/own_types.sh checks that a caller's own `Half` or `Rank` doesn't compile.
 - test/generic_library.sh checks that a caller's library can be proved when it's generic over them.
+  slow/generic_picking.sh, which is run by hand, does the same for picking.
 - slow/largest.sh needs 17 GB of memory, so it's run by hand. It tries both sorts on 2^32 - 1 and
   2^32 values (with indexes of no size), and `u32` ranks on 2^32 - 1 and 2^32 + 1. Ranking exactly
-  2^32 values would take 32 GB, so the script leaves that to the proof.
+  2^32 values would take 32 GB, so the script leaves that to the proof. It also tries `first_few` on
+  either side of the limit for `u32`, and `percentiles` on 10,000,000,001 values.
