@@ -183,11 +183,12 @@ fn add_up(edit table: [Int], all_keys: ProofOnly<List<Int>>) {
   var total = 0
   for key in 0..table.size {
     invariant total == count_below(all_keys, key)
+
+    // The keys so far have their totals, and the rest still have their counts.
     invariant every k in 0..key_count {
       table[k] == if k < key { count_below(all_keys, k + 1) } else { all_keys.count_of(k) }
     }
 
-    proof stable.next_bucket(all_keys, key)
     total += table[key]
     table[key] = total
   }

@@ -171,8 +171,6 @@ fn find_digit(counts: Counts, start: Size, wanted: Size) -> (u8, Size) {
 
   var total = start
   for digit in 0..0xff {
-    invariant total == start + counts[..digit].sum() and total <= wanted
-
     if counts[digit] >= wanted - total { return (u8(digit), total) }
     total += counts[digit]
   }

@@ -248,16 +248,10 @@ pub fn percentiles_and_sorted<T: Half>(
       if is_first_to_reach(k, count, parts[i], whole) { identical(answers[i], values[k - 1]) }
     }
   } by {
-    only_one_is_first(k, count, parts[i], whole)
     census.number_is_in_sorted(answers[i], k - 1, input, values, order)
   }
 
   (count, answers, values)
-}
-
-proof fn only_one_is_first(k: Int, count: Int, part: Int, whole: Int) {
-  require k >= 1, whole >= 1
-  claim is_first_to_reach(k, count, part, whole) == (k == census.place_for(count, part, whole))
 }
 
 // Both calls count by keys, and that leaves out just the NaNs.

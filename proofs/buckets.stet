@@ -45,7 +45,7 @@ proof fn four_steps(next: [Int], digits: [Int], at: Int) {
 
   // Four at once is the same as one at a time.
   one_step(next, digits, at)
-  one_step(one, digits, at + 1)
-  one_step(two, digits, at + 2)    // The third digit.
+  one_step(one, digits, at + 1)    // The second digit.
+  one_step(two, digits, at + 2)    // The third.
   one_step(three, digits, at + 3)  // The fourth.
 }

@@ -32,8 +32,6 @@ proof fn block_is_split(all_keys: [Int], at: Int, kept: [Int], dropped: Int) {
     block.count_of(key)
       == kept.count_of(key) + if key == dropped { block_size - kept.size } else { 0 }
   }
-
-  prove all_keys[..at + block_size] == all_keys[..at] + block
 }
 
 // A key's values take the places that follow those of all the lower keys.
@@ -44,16 +42,9 @@ proof fn key_is_at<T: Half>(values: [T], key: Int, place: Int, order: Order) {
 
   claim is_number_at(keys.number_with<T>(u16(key), order), place, values, order)
 
-  stable.places_split_at(all_keys, key)
-  stable.places_split_at(all_keys, key + 1)
-  stable.next_bucket(all_keys, key)
-  prove all_keys.has(key)
+  stable.places_split_at(all_keys, key)      // No lower key is at this place.
+  stable.places_split_at(all_keys, key + 1)  // Nor is a higher one.
   if all_keys.find(key) is some(i) { keys.numbers_are_rebuilt(values[i], order) }
-  prove every i in 0..values.size {
-    if places(all_keys)[i] == place { identical(keys.number_with<T>(u16(key), order), values[i]) }
-  } by {
-    keys.numbers_are_rebuilt(values[i], order)
-  }
 }
 
 pub proof fn number_is_in_sorted<T: Half>(

@@ -32,19 +32,12 @@ proof fn lows_add_up<T: Half>(values: [T], counts: Counts, high: u8, order: Orde
     count_below(all_keys, 256 * high) + counts[..d].sum() == count_below(all_keys, 256 * high + d)
   }
 
-  prove every d in 0..255 { counts[d] == all_keys.count_of(256 * high + d) } by {
-    same_are_equal(digits, d, all_keys, 256 * high + d)
-  }
+  prove every d in 0..255 { counts[d] == all_keys.count_of(256 * high + d) }
 }
 
 proof fn same_are_below(a: [Int], a_limit: Int, b: [Int], b_limit: Int) {
   require a.size == b.size, every i in 0..a.size { (a[i] < a_limit) == (b[i] < b_limit) }
   claim count_below(a, a_limit) == count_below(b, b_limit)
-}
-
-proof fn same_are_equal(a: [Int], x: Int, b: [Int], y: Int) {
-  require a.size == b.size, every i in 0..a.size { (a[i] == x) == (b[i] == y) }
-  claim a.count_of(x) == b.count_of(y)
 }
 
 // What `gather` has in `taken` and `ties_left`, once it has been through the keys before `at`.
@@ -70,7 +63,6 @@ proof fn one_is_scanned(
   claim is_scanned_to(all_keys, cut, at + 1, taken + Int(is_taken), ties_left - Int(is_tie))
   claim if is_taken { taken < count and places(all_keys)[at] < count }
 
-  stable.one_more(all_keys, at)
   stable.places_split_at(all_keys, cut.key)
   prove all_keys == all_keys[..at + 1] + all_keys[at + 1..]
 }
@@ -79,8 +71,6 @@ proof fn block_is_passed(all_keys: [Int], cut: Cut, at: Int, end: Int, taken: In
   require is_scanned_to(all_keys, cut, at, taken, ties_left), at <= end <= all_keys.size
   require every i in at..end { all_keys[i] >= cut.key + Int(ties_left > 0) }
   claim is_scanned_to(all_keys, cut, end, taken, ties_left)
-
-  prove all_keys[..end] == all_keys[..at] + all_keys[at..end]
 }
 
 // The gathered values' places in the full sort are a stable order of just those values, and there's
