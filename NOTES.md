@@ -1,7 +1,10 @@
 # Notes
 
 ## Open questions
-None.
+- **Should turning an array round also reverse its NaNs and its ties?** The ticket says "end for
+  end", and none of its cases has either. Taken literally, that would put NaNs before the numbers,
+  against rule 2, and ties' indexes backward, against rule 4. Those rules are kept: NaNs stay at the
+  end, and ties keep their order. So the result is just what sorting again in the other order gives.
 
 ## Rules that must always hold
 1. My numbers come out in numeric order, with -0 just below +0.
@@ -10,12 +13,15 @@ None.
 4. Values that tie stay in the order that I gave them, in a descending sort too.
 5. Each index stays with its value.
 6. A value's rank is where the sort would put it.
-7. Sorting and picking never touch the heap. They work in the buffers that I give them.
+7. Sorting, picking and turning an array round never touch the heap. They work in the buffers that I
+   give them.
 8. Scratch space beyond the documented size is left alone.
 9. A call with the right arguments never panics, however long the array is.
 10. Every value and position that I pick is just what the full sort would have at that place, bit
     for bit, and is never a NaN.
 11. Picking never changes my values.
+12. If I turn a sorted array round and then turn it back, I have just what I began with, bit for
+    bit, and the same goes for its indexes.
 
 ## Other rules
 - A descending sort puts +0 before -0.
@@ -28,3 +34,7 @@ None.
   either way, or half zeros.
 - No arrangement of the values may make the time to pick grow with their number times the number
   wanted.
+- An array is in order if sorting it would change nothing. So it may have ties, with their indexes
+  in any order, and any NaNs must be at its end. Turning round refuses any other array.
+- The time to turn an array round may grow only in proportion to the number of values. For a row of
+  128,000 with its row numbers, it has to be quicker than sorting again.
