@@ -1,5 +1,5 @@
-// Sorts half floats (F16) and bfloat16 values (BF16), or picks out a few of them by their places in
-// the sort, in buffers that the caller provides.
+// Sorts half floats (F16) and bfloat16 values (BF16), turns a sorted array round, or picks out a
+// few values by their places in the sort, in buffers that the caller provides.
 //
 // Numbers are ordered by value, with -0 just below +0. NaNs come last in both orders, and values
 // that tie keep their input order.
@@ -17,6 +17,7 @@ import ./ranking
 import ./short
 import ./stable { is_moved }
 import ./tables
+import ./turning
 
 // The types that can be sorted, which are F16 and BF16. No other type can be made one.
 pub trait Half = keys.Half
@@ -92,6 +93,13 @@ pub fn sort_with_indexes<T: Half, I: Plain>(
   } else {
     passes.sort_with_indexes(edit values, edit indexes, edit space, edit index_space, order)
   }
+}
+
+// Turns values that are sorted in `order` round, so that they're in the other order, and returns
+// true. Any NaNs stay at the end, as in a sort. If the values aren't in `order`, it changes nothing
+// and returns false.
+pub fn turn_round<T: Half>(edit values: [T], order: Order = :ascending) -> Bool {
+  turning.turn(edit values, order)
 }
 
 // Sets `ranks[i]` to the position, from 0, that `sort` would move `values[i]` to. So values that

@@ -1,5 +1,5 @@
-// A slow model of the order, written from SPEC.md and the ticket for picking. It compares decoded
-// numbers, and never uses keys.
+// A slow model of the order, written from SPEC.md and the tickets. It compares decoded numbers, and
+// never uses keys.
 
 import half { BF16, F16 }
 import ./halfsort { Half, Order }
@@ -48,7 +48,18 @@ pub fn sorted<T: Decoded>(values: [T], order: Order) -> List<T> {
   sorted_positions(values, order).map(at => values[at])
 }
 
-// The same positions, without those of the NaNs.
+pub fn is_in_order<T: Decoded>(values: [T], order: Order) -> Bool {
+  sorted_positions(values, order) == List.filled_by(values.size, i => i)
+}
+
+pub fn other_order(order: Order) -> Order {
+  match order {
+    :ascending => :descending
+    :descending => :ascending
+  }
+}
+
+// The sorted positions, without those of the NaNs.
 pub fn number_positions<T: Decoded>(values: [T], order: Order) -> List<Int> {
   sorted_positions(values, order).filter(at => not values[at].number().is_nan())
 }
