@@ -102,6 +102,18 @@ pub fn turn_round<T: Half>(edit values: [T], order: Order = :ascending) -> Bool 
   turning.turn(edit values, order)
 }
 
+// Does as `turn_round` does, and moves each of `indexes` along with the value at the same position.
+// They can be of any plain type. Values that tie keep their order, as in a sort.
+pub fn turn_round_with_indexes<T: Half, I: Plain>(
+  edit values: [T],
+  edit indexes: [I],
+  order: Order = :ascending,
+) -> Bool {
+  require indexes.size == values.size
+
+  turning.turn_with_indexes(edit values, edit indexes, order)
+}
+
 // Sets `ranks[i]` to the position, from 0, that `sort` would move `values[i]` to. So values that
 // tie get consecutive ranks. This may overwrite the first `values.size` items of `scratch`.
 pub fn rank<T: Half, R: Rank>(
