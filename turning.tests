@@ -174,6 +174,13 @@ test "any mix turns as the model sorts it" (mix: Mix, size: Length, seed: Int, o
   expect_bits_like_model(draw_bits(mix, size, seed), order)
 }
 
+test "runs of every length keep their order, wherever they fall among the blocks of 64" {
+  length = each(1..=130)
+  for size in [63, 64, 65, 127, 128, 129, 200] {
+    expect_like_model(List.filled_by(size, at => F16.from_bits(u16(at / length))), :ascending)
+  }
+}
+
 test "every bit pattern at once turns as the model sorts it" {
   expect_bits_like_model(List.filled_by(1 << 16, i => u16(i)), each(Order.all))
 }
