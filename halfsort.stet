@@ -43,6 +43,16 @@ pub spec fn count_numbers<T: Half>(values: [T], order: Order) -> Int {
   stable.count_below(keys.keys_of(values, order), keys.nan_key)
 }
 
+// For claims: no value has a lower key than the one before it.
+pub spec fn is_sorted<T: Half>(values: [T], order: Order) -> Bool {
+  every i in 1..values.size { key(values[i - 1], order) <= key(values[i], order) }
+}
+
+// For claims: the position that a stable sort in the other order gives each of the values.
+pub spec fn turned_places<T: Half>(values: [T], order: Order) -> [Int] {
+  sorted_places(values, keys.other_order(order))
+}
+
 // Sorts the values. This may overwrite the first `values.size` items of `scratch`.
 pub fn sort<T: Half>(edit values: [T], edit scratch: [T], order: Order = :ascending) {
   require scratch.size >= values.size
@@ -99,6 +109,17 @@ pub fn sort_with_indexes<T: Half, I: Plain>(
 // true. Any NaNs stay at the end, as in a sort. If the values aren't in `order`, it changes nothing
 // and returns false.
 pub fn turn_round<T: Half>(edit values: [T], order: Order = :ascending) -> Bool {
+  claim result == is_sorted(old values, order)
+  claim if result {
+    is_moved(old values, values, turned_places(old values, order))
+  }
+
+  claim if not result { identical(values, old values) }
+  claim never panics
+  claim terminates
+  claim never allocates
+  claim never frees
+
   turning.turn(edit values, order)
 }
 
@@ -110,6 +131,23 @@ pub fn turn_round_with_indexes<T: Half, I: Plain>(
   order: Order = :ascending,
 ) -> Bool {
   require indexes.size == values.size
+  claim result == is_sorted(old values, order)
+  claim if result {
+    is_moved(old values, values, turned_places(old values, order))
+  }
+
+  claim if result {
+    is_moved(old indexes, indexes, turned_places(old values, order))
+  }
+
+  claim if not result {
+    identical(values, old values) and identical(indexes, old indexes)
+  }
+
+  claim never panics
+  claim terminates
+  claim never allocates
+  claim never frees
 
   turning.turn_with_indexes(edit values, edit indexes, order)
 }

@@ -6,11 +6,18 @@ import ./closed { BuiltIn }
 // NaNs come last in both orders.
 pub type Order = ascending | descending
 
+pub spec fn other_order(order: Order) -> Order {
+  if order is :ascending { :descending } else { :ascending }
+}
+
+// A magnitude that leaves room above it for a NaN.
+type InfinityBits = u16 where it < 0x7fff
+
 // A 16-bit float, whose bits are a sign, then an exponent, then a fraction. The claims here are all
 // that the proofs of generic code know of it.
 pub trait Half: Plain + BuiltIn {
   // The bits of positive infinity. Any larger magnitude is a NaN.
-  const infinity_bits: u16
+  const infinity_bits: InfinityBits
 
   bit_pattern(self) -> u16 uses nothing
     claim never panics
@@ -96,6 +103,11 @@ pub proof fn numbers_are_rebuilt<T: Half>(value: T, order: Order) {
   claim identical(number_with<T>(key(value, order), order), value)
 
   prove bits_with(key(value, order), order) == value.bit_pattern() by bits
+}
+
+pub proof fn other_order_flips_keys<T: Half>(value: T, order: Order) {
+  spec (this, other) = (key(value, order), key(value, other_order(order)))
+  claim if this == nan_key { other == nan_key } else { other == 0xffff - this and other != nan_key }
 }
 
 pub proof fn steps_follow_keys<T: Half>(high: u8, low: u8, order: Order) {

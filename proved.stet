@@ -296,9 +296,11 @@ fn call_each_function<T: Half>(input: [T], order: Order) {
 
   var values = copy input, scratch = copy input
   halfsort.sort(edit values, edit scratch, order)
+  _ = halfsort.turn_round(edit values, order)
 
   var narrow = List.filled(input.size, u32(0)), narrow_scratch = List.filled(input.size, u32(0))
   halfsort.sort_with_indexes(edit values, edit narrow, edit scratch, edit narrow_scratch, order)
+  _ = halfsort.turn_round_with_indexes(edit values, edit narrow, order)
   if input.size <= 1 << 32 {
     halfsort.rank(input, edit narrow, edit narrow_scratch, order)
     _ = halfsort.first_few(
@@ -313,12 +315,14 @@ fn call_each_function<T: Half>(input: [T], order: Order) {
 
   var wide = List.filled(input.size, 0), wide_scratch = List.filled(input.size, 0)
   halfsort.sort_with_indexes(edit values, edit wide, edit scratch, edit wide_scratch, order)
+  _ = halfsort.turn_round_with_indexes(edit values, edit wide, order)
   halfsort.rank(input, edit wide, edit wide_scratch, order)
   _ = halfsort.first_few(input, edit values, edit wide, edit scratch, edit wide_scratch, order)
 
   var records = List.filled(input.size, Record { id: 0, weight: 0.0, flag: 0 })
   var record_scratch = copy records
   halfsort.sort_with_indexes(edit values, edit records, edit scratch, edit record_scratch, order)
+  _ = halfsort.turn_round_with_indexes(edit values, edit records, order)
 }
 
 // A public generic function with no claim has the claims of all that it calls proved for any types,
@@ -335,5 +339,7 @@ pub fn call_with_any_types<T: Half, I: Plain>(
 ) {
   halfsort.sort(edit values, edit scratch, order)
   halfsort.sort_with_indexes(edit values, edit indexes, edit scratch, edit index_scratch, order)
+  _ = halfsort.turn_round(edit values, order)
+  _ = halfsort.turn_round_with_indexes(edit values, edit indexes, order)
   _ = halfsort.percentiles(values, [50], 100, edit scratch, edit table, order)
 }

@@ -3,7 +3,7 @@ import sim
 import tasks
 import ./halfsort { turn_round, turn_round_with_indexes }
 import ./mixes { Mix, draw_bits }
-import ./model { Decoded, other_order }
+import ./model { Decoded }
 
 // `==` on 16-bit floats compares their bits, so these checks also see a changed NaN or zero.
 data Column<T: Decoded> { values: List<T>, indexes: List<Int> }
@@ -12,12 +12,12 @@ data Column<T: Decoded> { values: List<T>, indexes: List<Int> }
 fn expect_turns<T: Decoded>(input: Column<T>, order: Order, turned: Column<T>) {
   var values = copy input.values
   expect turn_round(edit values, order) and values == turned.values
-  expect turn_round(edit values, other_order(order)) and values == input.values
+  expect turn_round(edit values, model.other_order(order)) and values == input.values
 
   var indexes = copy input.indexes
   expect turn_round_with_indexes(edit values, edit indexes, order)
   expect values == turned.values and indexes == turned.indexes
-  expect turn_round_with_indexes(edit values, edit indexes, other_order(order))
+  expect turn_round_with_indexes(edit values, edit indexes, model.other_order(order))
   expect values == input.values and indexes == input.indexes
 }
 
@@ -148,7 +148,7 @@ test "indexes that are records move whole" {
 
 fn expect_like_model<T: Decoded>(input: [T], order: Order) {
   if not model.is_in_order(input, order) { return expect_refuses(input, order) }
-  sources = model.sorted_positions(input, other_order(order))
+  sources = model.sorted_positions(input, model.other_order(order))
   expect_turns(
     Column { values: copy input, indexes: List.filled_by(input.size, at => at) },
     order,
