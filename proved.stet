@@ -7,6 +7,7 @@ import ./halfsort { Half, Order, key }
 import ./keys
 import ./rank_types { Rank }
 import ./stable
+import ./turning
 
 const negative_zero_bits: u16 = 0x8000
 
@@ -183,6 +184,68 @@ pub fn ranks_and_sources<T: Half>(input: [T], order: Order) -> (List<Int>, List<
   (ranks, sources)
 }
 
+// Turning round claims places too. These say what a caller gets from that.
+
+fn opposite(order: Order) -> Order {
+  if order is :ascending { :descending } else { :ascending }
+}
+
+// Whatever the sort gives is accepted, and turning it round gives just what sorting it again would.
+// Returns the turned values and indexes, and then those that were sorted again.
+pub fn turned_and_sorted<T: Half, I: Plain>(
+  take values: List<T>,
+  take indexes: List<I>,
+  order: Order,
+) -> (List<T>, List<I>, List<T>, List<I>) {
+  require indexes.size == values.size
+  claim result.0.size == (old values).size and result.1.size == (old values).size
+  claim identical(result.0, result.2) and identical(result.1, result.3)
+  claim never panics
+
+  spec input_keys = keys.keys_of(values, order)
+  var scratch = copy values, spare = copy indexes
+  halfsort.sort_with_indexes(edit values, edit indexes, edit scratch, edit spare, order)
+  proof stable.moving_sorts(input_keys, keys.keys_of(values, order))
+
+  var turned = copy values, turned_indexes = copy indexes
+  if not halfsort.turn_round_with_indexes(edit turned, edit turned_indexes, order) {
+    panic("the sort's output is in order")
+  }
+
+  spec other_keys = keys.keys_of(values, opposite(order))
+  spec (sorted_values, sorted_indexes) = (values, indexes)
+  halfsort.sort_with_indexes(edit values, edit indexes, edit scratch, edit spare, opposite(order))
+  proof turning.moves_agree(other_keys, sorted_values, turned, values)
+  proof turning.moves_agree(other_keys, sorted_indexes, turned_indexes, indexes)
+  (turned, turned_indexes, values, indexes)
+}
+
+// Any sorted array can be turned round and back, which leaves it as it was.
+pub fn turn_and_turn_back<T: Half>(edit values: [T], order: Order) -> Bool {
+  claim result == halfsort.is_sorted(old values, order)
+  claim identical(values, old values)
+  claim never panics
+
+  if not halfsort.turn_round(edit values, order) { return false }
+  proof turning.turning_back_undoes(old values, values, order)
+  halfsort.turn_round(edit values, opposite(order))
+}
+
+pub fn turn_and_turn_back_with_indexes<T: Half, I: Plain>(
+  edit values: [T],
+  edit indexes: [I],
+  order: Order,
+) -> Bool {
+  require indexes.size == values.size
+  claim result == halfsort.is_sorted(old values, order)
+  claim identical(values, old values) and identical(indexes, old indexes)
+  claim never panics
+
+  if not halfsort.turn_round_with_indexes(edit values, edit indexes, order) { return false }
+  proof turning.turning_back_undoes(old values, values, order)
+  halfsort.turn_round_with_indexes(edit values, edit indexes, opposite(order))
+}
+
 // The picking calls claim places too. These put each beside a real sort of the same values.
 
 // Returns the first few and their positions, and then all of the sorted values and theirs.
@@ -296,11 +359,11 @@ fn call_each_function<T: Half>(input: [T], order: Order) {
 
   var values = copy input, scratch = copy input
   halfsort.sort(edit values, edit scratch, order)
-  _ = halfsort.turn_round(edit values, order)
+  _ = turn_and_turn_back(edit values, order)
 
   var narrow = List.filled(input.size, u32(0)), narrow_scratch = List.filled(input.size, u32(0))
   halfsort.sort_with_indexes(edit values, edit narrow, edit scratch, edit narrow_scratch, order)
-  _ = halfsort.turn_round_with_indexes(edit values, edit narrow, order)
+  _ = turn_and_turn_back_with_indexes(edit values, edit narrow, order)
   if input.size <= 1 << 32 {
     halfsort.rank(input, edit narrow, edit narrow_scratch, order)
     _ = halfsort.first_few(
@@ -315,14 +378,15 @@ fn call_each_function<T: Half>(input: [T], order: Order) {
 
   var wide = List.filled(input.size, 0), wide_scratch = List.filled(input.size, 0)
   halfsort.sort_with_indexes(edit values, edit wide, edit scratch, edit wide_scratch, order)
-  _ = halfsort.turn_round_with_indexes(edit values, edit wide, order)
+  _ = turn_and_turn_back_with_indexes(edit values, edit wide, order)
   halfsort.rank(input, edit wide, edit wide_scratch, order)
   _ = halfsort.first_few(input, edit values, edit wide, edit scratch, edit wide_scratch, order)
 
   var records = List.filled(input.size, Record { id: 0, weight: 0.0, flag: 0 })
   var record_scratch = copy records
   halfsort.sort_with_indexes(edit values, edit records, edit scratch, edit record_scratch, order)
-  _ = halfsort.turn_round_with_indexes(edit values, edit records, order)
+  _ = turn_and_turn_back_with_indexes(edit values, edit records, order)
+  _ = turned_and_sorted(copy values, copy records, order)
 }
 
 // A public generic function with no claim has the claims of all that it calls proved for any types,
@@ -339,7 +403,8 @@ pub fn call_with_any_types<T: Half, I: Plain>(
 ) {
   halfsort.sort(edit values, edit scratch, order)
   halfsort.sort_with_indexes(edit values, edit indexes, edit scratch, edit index_scratch, order)
-  _ = halfsort.turn_round(edit values, order)
-  _ = halfsort.turn_round_with_indexes(edit values, edit indexes, order)
+  _ = turn_and_turn_back(edit values, order)
+  _ = turn_and_turn_back_with_indexes(edit values, edit indexes, order)
+  _ = turned_and_sorted(copy values, copy indexes, order)
   _ = halfsort.percentiles(values, [50], 100, edit scratch, edit table, order)
 }
