@@ -70,6 +70,24 @@ fn finds_percentiles() -> Bool {
     and answers == [zero, zero, one, one]
 }
 
+// All are zeros but the last three, which are two ones and a NaN. So one run of ties passes 2^32.
+fn turns(size: Size) -> Bool {
+  (zero, one, nan) = (F16.from_bits(0), F16.from_f64(1.0), F16.from_bits(0x7fff))
+  var values = zeros(size), indexes = List.filled_by(size, index_for)
+  values[size - 3..].copy_from([one, one, nan])
+  halfsort.turn_round_with_indexes(edit values, edit indexes)
+    and values[..3] == [one, one, zero]
+    and indexes[..2] == [index_for(size - 3), index_for(size - 2)]
+    and (every at in 2..size - 1 { values[at] == zero and indexes[at] == index_for(at - 2) })
+    and indexes[size - 1] == index_for(size - 1)
+    and halfsort.turn_round(edit values, :descending)
+    and values[size - 4..] == [zero, one, one, nan]
+    and values[..size - 3].all(value => value == zero)
+}
+
+// Any larger index would take another 4 GB at least.
+fn index_for(at: Int) -> u8 { u8(at % 251) }
+
 fn report(what: Str, has_passed: Bool) -> Bool {
   Console.print("{if has_passed { "passed" } else { "FAILED" }}: {what}")
   has_passed
@@ -92,6 +110,7 @@ fn main() -> u8 {
     report("first_few, 2^32 values with u32 positions", picks_the_last<u32>(limit)),
     report("first_few, 2^32 + 5 values with Int positions", picks_the_last<Int>(limit + 5)),
     report("percentiles, 10,000,000,001 values", finds_percentiles()),
+    report("turning round and back, 2^32 + 5 values", turns(limit + 5)),
   ]
 
   if results.has(false) { 1 } else { 0 }

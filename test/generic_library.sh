@@ -25,6 +25,10 @@ pub fn rank_down<T: Half, R: Rank>(values: [T], edit ranks: [R], edit scratch: [
   halfsort.rank(values, edit ranks, edit scratch, :descending)
 }
 
+pub fn turn<T: Half, I: Plain>(edit values: [T], edit indexes: [I]) -> Bool {
+  halfsort.turn_round_with_indexes(edit values, edit indexes)
+}
+
 // At particular types, it can also prove that ranking doesn't panic.
 pub fn rank_f16s(values: [F16], edit ranks: [u32], edit scratch: [u32]) {
   require values.size == ranks.size, values.size <= scratch.size, values.size <= 1 << 32

@@ -50,6 +50,21 @@ fn picks_agree<T: Half + Equal>(input: [T], sorted: [T], sources: [u32], order: 
     and answers == sorted[..count]
 }
 
+// Turning gives what sorting the input in the other order would have.
+fn turns_agree<T: Half + Equal>(input: [T], sorted: [T], sources: [u32], order: Order) -> Bool {
+  other: Order = if order is :ascending { :descending } else { :ascending }
+  var turned = copy input, turned_sources = List.filled_by(input.size, at => u32(at))
+  var scratch = copy input, spare = copy sources
+  passes.sort_with_indexes(edit turned, edit turned_sources, edit scratch, edit spare, other)
+
+  var alone = copy sorted, carried = copy sorted, indexes = copy sources
+  halfsort.turn_round(edit alone, order)
+    and halfsort.turn_round_with_indexes(edit carried, edit indexes, order)
+    and alone == turned
+    and carried == turned
+    and indexes == turned_sources
+}
+
 fn agrees<T: Half + Equal>(input: [T], order: Order) -> Bool {
   positions = List.filled_by(input.size, at => u32(at))
   (spare, spare_indexes) = ([T.from_bit_pattern(0x1234); 100], [u32(77); 100])
@@ -68,6 +83,7 @@ fn agrees<T: Half + Equal>(input: [T], order: Order) -> Bool {
     and indexes == sources
     and sources.map(source => ranks[source]) == positions
     and picks_agree(input, sorted, sources, order)
+    and turns_agree(input, sorted, sources, order)
     and scratch[input.size..] == spare
     and index_scratch[input.size..] == spare_indexes
 }
