@@ -1,7 +1,7 @@
 # halfsort
 A Stet package that sorts half floats (`F16`) and bfloat16 values (`BF16`). It's a stable radix
-sort, in two byte-wide passes, and works only in the buffers that you give it. It can also pick the
-first few values, or percentiles, without sorting.
+sort, in two byte-wide passes, and works only in the buffers that you give it. It can also turn a
+sorted array round, and pick the first few values, or percentiles, without sorting.
 
 Numbers are ordered by value, with -0 just below +0. NaNs come last in both orders, and tie with
 each other. Values that tie keep their input order, and no value's bits are changed.
@@ -24,6 +24,11 @@ fn main() {
   var best = copy scores, rows: List<u32> = [0, 1, 2, 3], row_scratch = copy rows
   halfsort.sort_with_indexes(edit best, edit rows, edit scratch, edit row_scratch, :descending)
   Console.print("{rows}")  // [2, 0, 3, 1]
+
+  // Those are descending now, and this makes them ascending, with no scratch space.
+  if halfsort.turn_round_with_indexes(edit best, edit rows, :descending) {
+    Console.print("{best} {rows}")  // [-2, 0.5, 0.5, 8] [1, 0, 3, 2]
+  }
 
   var ranks = List.filled(scores.size, u32(0))
   halfsort.rank(scores, edit ranks, edit row_scratch)
@@ -48,6 +53,8 @@ fn main() {
 |-|-|
 | `sort(values, scratch)` | Sorts the values. |
 | `sort_with_indexes(values, indexes, scratch, index_scratch)` | Also moves each index with its value. An index can be any plain type, even a small record. |
+| `turn_round(values)` | Puts sorted values in the other order, and returns true. If they aren't in the order that you say, it changes nothing and returns false. |
+| `turn_round_with_indexes(values, indexes)` | Also moves each index with its value, as the sort does. |
 | `rank(values, ranks, scratch)` | Leaves the values alone, and writes the position, from 0, that `sort` would give each. Ranks and their scratch are `u32`s, for up to 2^32 values, or `Int`s, for any number. |
 | `first_few(values, picked, positions, scratch, position_scratch)` | Writes the numbers that `sort` would put first, in that order, with their positions in the input, from 0. Returns how many it wrote. |
 | `percentiles(values, parts, whole, answers, scratch)` | Writes the number at each part of the whole, such as 90 of 100. Returns how many numbers there are. |
@@ -63,6 +70,14 @@ tags as indexes.
 
 demo/main.stet finds percentiles and the largest few. Build it with
 `stet build demo/main.stet -o tmp/demo`, and run `tmp/demo`.
+
+### Turning round
+The order that you pass is the one that the values are in now. They're in that order if sorting
+them would change nothing, so any NaNs have to be at the end.
+
+You get just what sorting again in the other order would give. That's the array end for end, except
+that NaNs stay last, and values that tie keep their order. Turning it back gives what you began
+with, indexes included.
 
 ### Picking
 `first_few` and `percentiles` only read the values. A NaN is a missing reading, so they never pick
@@ -102,6 +117,10 @@ what makes the cut, and sorts only that (leading.stet). `percentiles` counts eve
 and searches the running totals for each part (census.stet). So each takes time for the values plus
 time for the answers, however the values are arranged.
 
+Turning round checks the order in one pass, and reverses the numbers. With indexes, it first
+reverses those of each run of ties, so that they end up in their order (turning.stet). Its time is
+in proportion to the number of values.
+
 ## Speed
 On one core of an Intel Xeon (Emerald Rapids, 2.5 GHz), in either format:
 
@@ -121,6 +140,20 @@ The standard `sort_by` takes 30 to 85 ns a value on a million values in random o
 takes at least 0.1 µs, so the standard sort is faster below about 12 values, and it can be on input
 that's already in order. To compare the two at any size, build with
 `stet build bench/main.stet -o tmp/bench`, and run `tmp/bench 1000000`.
+
+### Turning round against sorting again
+These are for a row of 128,000 with `u32` row numbers, on one core of an AMD EPYC (Zen 5). The time
+depends on how the ties fall.
+
+| Values | Turning round | Sorting again |
+|-|-|-|
+| Bell-shaped `F16`s | 0.19 ms | 0.35 ms |
+| Bell-shaped `BF16`s | 0.09 ms | 0.32 ms |
+| Spread evenly, in runs of about 2, 4 or 8 ties | 0.17 to 0.23 ms | 0.34 to 0.40 ms |
+| All the same | 0.04 ms | 0.23 ms |
+
+Without AVX-512, turning takes about 0.04 ms longer. To time them, build with
+`stet build bench/turning.stet -o tmp/turning`, and run `tmp/turning`.
 
 ### Picking against copying and sorting
 These are for bell-shaped values in either format, on one core of an Emerald Rapids at 2.1 GHz.
@@ -147,6 +180,11 @@ These hold for the public calls, for every input of every size, in both formats 
   the numbers come out in order, and no NaN comes before one.
 - Each index moves with its value, unchanged, whatever its type. Each rank is the position that the
   sort gives that value, whether ranks are `u32`s or `Int`s.
+- Turning round returns true just when the values are in key order, as a sort's output always is.
+  It then puts each value and index where a stable sort in the other order would. Otherwise it
+  changes nothing.
+- An array that was turned round can be turned back, and then its values and indexes are what they
+  were, bit for bit.
 - `first_few` writes as many numbers as are wanted, or all that there are, and returns that count.
   Each value and position is what the full sort has at that place, bit for bit, and no value is a
   NaN. The rest of both buffers is left alone.
@@ -179,8 +217,8 @@ The buffers' sizes, the ranges of the parts and the whole, and the limit on `u32
 positions. A call that gets one wrong panics before it changes anything.
 
 ### Tested
-- The tests compare each form, and both picking calls, with a comparison sort of decoded values.
-  They try the limit on ranks and positions with a small type that stands in for `u32`.
+- The tests compare each form, and the turning and picking calls, with a comparison sort of decoded
+  values. They try the limit on ranks and positions with a small type that stands in for `u32`.
 - test/long_arrays.stet compares the built calls with the general form on long arrays.
 - test/own_types.sh checks that a caller's own `Half` or `Rank` doesn't compile.
 - test/generic_library.sh checks that a caller's library can be proved when it's generic over them.
@@ -188,4 +226,5 @@ positions. A call that gets one wrong panics before it changes anything.
 - slow/largest.sh needs 17 GB of memory, so it's run by hand. It tries both sorts on 2^32 - 1 and
   2^32 values (with indexes of no size), and `u32` ranks on 2^32 - 1 and 2^32 + 1. Ranking exactly
   2^32 values would take 32 GB, so the script leaves that to the proof. It also tries `first_few` on
-  either side of the limit for `u32`, and `percentiles` on 10,000,000,001 values.
+  either side of the limit for `u32`, `percentiles` on 10,000,000,001 values, and turning round on
+  2^32 + 5.
