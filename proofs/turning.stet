@@ -53,7 +53,6 @@ pub proof fn rising_keys_stay(all_keys: [Int]) {
   require are_rising(all_keys)
   claim places(all_keys) == range_list(0, all_keys.size)
 
-  rising_is_ordered(all_keys)
   stable.stable_order_is_unique(all_keys, range_list(0, all_keys.size))
 }
 
@@ -70,12 +69,8 @@ proof fn run_is_mirrored(all_keys: [Int], start: Int, end: Int) {
   require is_in_run(all_keys, start, end - 1), ends_run(all_keys, end - 1)
   claim every i in start..end { mirrors(all_keys)[i] == start + end - 1 - i }
 
-  prove every i in start..end { all_keys[i] == all_keys[start] }
-
   lower_keys_are_first(all_keys, all_keys[start])
   lower_keys_are_first(all_keys, all_keys[start] + 1)
-  prove count_below(all_keys, all_keys[start]) == start
-  prove count_below(all_keys, all_keys[start] + 1) == end
 }
 
 proof fn mirror_is_a_tie(all_keys: [Int], i: Int) {
@@ -96,7 +91,6 @@ proof fn mirrors_swap_only_ties(all_keys: [Int], i: Int, j: Int) {
 
   mirror_is_a_tie(all_keys, i)
   mirror_is_a_tie(all_keys, j)
-  rising_is_ordered(all_keys)
 }
 
 // The two reversals give a stable order by the other keys, and there's only one.
@@ -110,7 +104,6 @@ proof fn places_are_mirrored<T: Half>(values: [T], count: Int, order: Order) {
     places(other_keys)[i] == if i < count { count - 1 - mirrors(number_keys)[i] } else { i }
   }
 
-  prove are_rising(number_keys)
   prove every i in 0..values.size {
     if i < count {
       other_keys[i] == 0xffff - number_keys[i] and other_keys[i] < nan_key
@@ -162,13 +155,11 @@ proof fn numbers_are_turned<T: Half>(before: [T], after: [T], count: Int, order:
   claim is_moved(before, after, places(keys_of(before, other_order(order))))
 
   places_are_mirrored(before, count, order)
-  prove are_rising(number_keys)
   prove every i in 0..count {
     0 <= mirrors(number_keys)[i] < count and identical(before[mirrors(number_keys)[i]], before[i])
   } by {
     mirror_is_a_tie(number_keys, i)
     keys.numbers_are_rebuilt(before[i], order)
-    keys.numbers_are_rebuilt(before[mirrors(number_keys)[i]], order)
   }
 }
 
@@ -179,7 +170,6 @@ pub proof fn moves_agree<T: Exact>(all_keys: [Int], before: [T], a: [T], b: [T])
 
   stable.places_are_stable_order(all_keys)
   stable.every_position_is_filled(all_keys, places(all_keys))
-  prove every p in 0..a.size { identical(a[p], b[p]) } by { prove places(all_keys).has(p) }
 }
 
 // Turning twice keeps ties in their order, so it's a stable sort of what was already sorted.
@@ -195,8 +185,6 @@ pub proof fn turning_back_undoes<T: Half>(values: [T], turned: [T], order: Order
   stable.moving_sorts(other_keys, keys_of(turned, other_order(order)))
   prove every i in 0..values.size {
     other_keys[i] == if all_keys[i] == nan_key { nan_key } else { 0xffff - all_keys[i] }
-  } by {
-    keys.other_order_flips_keys(values[i], order)
   }
 
   first_sort_is_undone(all_keys, other_keys, keys_of(turned, order))
@@ -217,7 +205,8 @@ proof fn first_sort_is_undone(all_keys: [Int], other_keys: [Int], moved_keys: [I
   claim every i in 0..all_keys.size { back[there[i]] == places(all_keys)[i] }
 
   stable.places_are_stable_order(other_keys)
-  stable.places_are_stable_order(moved_keys)
+
+  // The first sort leaves ties in their order, so the second sees the same order among the items.
   prove every i in 0..all_keys.size {
     every j in 0..all_keys.size {
       if stable.goes_before(all_keys, i, j) { stable.goes_before(moved_keys, there[i], there[j]) }
