@@ -173,16 +173,15 @@ tenth of the values.
 
 ## What's proved
 These hold for the public calls, for every input of every size, in both formats and both orders.
-- Both sorts put each value where a stable sort by key would. The output is a permutation of the
-  input, bit for bit, and is in key order, with ties in input order.
-- Ascending keys order any two numbers as their values compare, and -0 has the key just below +0's.
-  Descending keys order them the other way. Every NaN has the highest key, and no number does. So
-  the numbers come out in order, and no NaN comes before one.
+- Both sorts put the numbers in order, with -0 below +0, and then the NaNs. Values that tie keep
+  their input order. No value is lost, repeated or changed by a bit.
+- `key` gives that same order. Ascending, -0 has the key just below +0's. In both orders, every NaN
+  has the highest key, and no number does.
 - Each index moves with its value, unchanged, whatever its type. Each rank is the position that the
   sort gives that value, whether ranks are `u32`s or `Int`s.
-- Turning round returns true just when the values are in key order, as a sort's output always is.
-  It then puts each value and index where a stable sort in the other order would. Otherwise it
-  changes nothing.
+- Turning round returns true just when the values are in the order that you say, as they always are
+  after a sort in that order. It then puts each value and index where sorting in the other order
+  would. Otherwise it changes nothing.
 - An array that was turned round can be turned back, and then its values and indexes are what they
   were, bit for bit.
 - `first_few` writes as many numbers as are wanted, or all that there are, and returns that count.
@@ -193,11 +192,11 @@ These hold for the public calls, for every input of every size, in both formats 
   alone.
 - Scratch space beyond the documented size is left alone.
 - No call panics if its buffers' sizes are right, its parts and whole are in range, and it has at
-  most 2^32 values for `u32` ranks or positions. That includes a long `sort` never running out of
-  pages in its scratch space.
-- No call allocates or frees memory, or runs forever.
+  most 2^32 values for `u32` ranks or positions.
+- No call runs forever.
+- No call allocates or frees memory. That's checked for this project's own builds (see below).
 
-The general form's pair-at-a-time counting pass is also proved to give a plain loop's counts.
+The pass that counts two values at a time (counting.stet) is proved to give a plain loop's counts.
 Ranking and picking can't change the values, since the compiler only lets them read those.
 
 The claims are on the calls in halfsort.stet, and proved.stet has the laws that follow from them.
@@ -206,10 +205,12 @@ The steps for each form are in proofs/.
 ### Where the proofs stop
 - The key's proof for `F16` reads the bits as IEEE 754 defines them. That it agrees with
   `F16.to_f32` is only tested, on all 65,536 bit patterns.
-- The claims about memory aren't checked for a JavaScript build.
-- That `rank` and `first_few` never panic is proved for `u32` and for `Int`, and not for a `Rank` in
-  general. To claim it of your own generic function, also call that with the rank types that you
-  use.
+- That no call allocates or frees is checked for the programs in this project, with the types that
+  they use. To have it checked in yours, put `claim never allocates` and `claim never frees` on your
+  function that makes the call. It's never checked for a JavaScript build.
+- That `rank` and `first_few` never panic is proved for `u32` and for `Int` separately. So if your
+  own function is generic over `Rank` and claims that it never panics, your project also has to
+  call it with each rank type that you use.
 - Nothing is proved about speed or stack use, or that the sorts make just two passes.
 
 ### Checked on every call
