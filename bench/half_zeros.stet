@@ -1,0 +1,107 @@
+// Checks that `percentiles` beats copying and sorting on 16 million values that are half zeros.
+
+import half { BF16, F16 }
+import halfsort { Half, Order }
+import math { tau }
+import random
+
+const size = 16_000_000
+const rounds = 7
+
+// Which half of each row has the zeros.
+type Side = first | last
+
+fn draw_bell<T: Half>(from_number: fn(F64) -> T) -> List<T> {
+  var rng = random.new(1)
+  List.filled_by(size, _ => {
+    from_number((-2.0 * (1.0 - rng.float()).ln()).sqrt() * (tau * rng.float()).sin())
+  })
+}
+
+// `layout` says which of a row's positions have a zero, and is repeated for every row.
+fn with_zeros<T: Half>(values: [T], layout: [Bool]) -> List<T> {
+  List.filled_by(values.size, at => {
+    if layout[at % layout.size] { T.from_bit_pattern(0) } else { values[at] }
+  })
+}
+
+fn half_row(row_size: Size, side: Side) -> List<Bool> {
+  List.filled_by(row_size, at => (at < row_size / 2) == (side is :first))
+}
+
+fn seconds(work: fn()) -> F64 {
+  start = Clock.monotonic()
+  work()
+  (Clock.monotonic() - start).float_seconds()
+}
+
+// How many times as long `work` takes as `other`. They take turns, and this is the median of the
+// rounds, so that a busy machine slows both alike.
+fn time_ratio(work: fn(), other: fn()) -> F64 {
+  List.filled_by(rounds, _ => seconds(work) / seconds(other)).sorted_by(ratio => ratio)[rounds / 2]
+}
+
+// Returns the count and the answers, for parts of 100.
+fn pick<T: Half>(values: [T], parts: [Int], order: Order) -> (Size, List<T>) {
+  var answers = List.filled(parts.size, T.from_bit_pattern(0))
+  var table = List.filled(halfsort.percentile_scratch_size, 0)
+
+  // allow(slow-guard): Checking the parts is some of the work that's being timed.
+  count = halfsort.percentiles(values, parts, 100, edit answers, edit table, order)
+  (count, answers)
+}
+
+const part_lists: List<List<Int>> = [[50, 90, 99], List.filled_by(101, part => part)]
+
+fn check_beats_sorting<T: Half>(what: Str, values: [T], order: Order, edit problems: List<Text>) {
+  var sorted = copy values, scratch = copy values
+  for parts in part_lists {
+    ratio = time_ratio(
+      () => { _ = pick(values, parts, order) },
+      () => {
+        sorted[..].copy_from(values)
+        halfsort.sort(edit sorted, edit scratch, order)
+      },
+    )
+
+    if ratio >= 1.0 {
+      problems.push("{what}, {order}, {parts.size} parts: {ratio.to_fixed(2)} of sorting's time")
+    }
+  }
+}
+
+fn check_odd_like_even<T: Half>(bell: [T], order: Order, edit problems: List<Text>) {
+  (even, odd) = (with_zeros(bell, [true, false]), with_zeros(bell, [false, true]))
+  for parts in part_lists {
+    ratio =
+      time_ratio(() => { _ = pick(odd, parts, order) }, () => { _ = pick(even, parts, order) })
+    if ratio > 1.5 {
+      problems.push(
+        "odd positions, {order}, {parts.size} parts: {ratio.to_fixed(2)} of even's time"
+      )
+    }
+  }
+}
+
+fn find_problems<T: Half>(from_number: fn(F64) -> T) -> List<Text> {
+  var problems = List<Text>()
+  bell = draw_bell(from_number)
+  for order in Order.all { check_odd_like_even(bell, order, edit problems) }
+  for row_size in [2, 4, 64, 128, 256, 512, 1024] {
+    for side in Side.all {
+      values = with_zeros(bell, half_row(row_size, side))
+      for order in Order.all {
+        check_beats_sorting("{side} half of each {row_size}", values, order, edit problems)
+      }
+    }
+  }
+
+  problems
+}
+
+fn main() -> u8 {
+  (halves, bfloats) = (find_problems(F16.from_f64), find_problems(BF16.from_f64))
+  for problem in halves { Console.print("F16, {problem}") }
+  for problem in bfloats { Console.print("BF16, {problem}") }
+  if halves.is_empty() and bfloats.is_empty() { 0 } else { 1 }
+}
