@@ -98,6 +98,7 @@ simd fn count_keys<T: Half>(values: [T], edit counts: [Int], order: Order) {
     add_keys(
       block[..2 * kept],
       edit counts,
+      proof_only(keys.key(T.from_bit_pattern(0), order)),
       group => values.prefetch(at + step * group + read_ahead),
     )
   }
@@ -125,11 +126,19 @@ inline fn load_keys<T: Half>(values: [T], edit block: Block, order: Order) {
 }
 
 // Counts each key in `bytes`, and calls `before_group` before each eight of them.
-inline fn add_keys(bytes: [u8], edit counts: [Int], before_group: fn(Int)) {
+inline fn add_keys(
+  bytes: [u8],
+  edit counts: [Int],
+  zero_key: ProofOnly<u16>,
+  before_group: fn(Int),
+) {
   spec added = keys_in(bytes)
 
   require counts.size == key_count
   proved require every key in 0..key_count { 0 <= counts[key] <= Size.max_items() }
+
+  // Many zeros, counted one by one, would take as long as sorting them does.
+  proved require added.count_of(zero_key) < block_size / 8
   claim have_grown_by(old counts, counts, added)
 
   size = bytes.size / 2

@@ -1,4 +1,5 @@
-// Checks that `percentiles` beats copying and sorting on 16 million values that are half zeros.
+// Checks that `percentiles` beats copying and sorting on 16 million values that are half zeros, and
+// that its time depends little on where they fall. It prints what's too slow, and then fails.
 
 import half { BF16, F16 }
 import halfsort { Half, Order }
@@ -7,6 +8,7 @@ import random
 
 const size = 16_000_000
 const rounds = 7
+const drawn_layouts = 12
 
 // Which half of each row has the zeros.
 type Side = first | last
@@ -27,6 +29,16 @@ fn with_zeros<T: Half>(values: [T], layout: [Bool]) -> List<T> {
 
 fn half_row(row_size: Size, side: Side) -> List<Bool> {
   List.filled_by(row_size, at => (at < row_size / 2) == (side is :first))
+}
+
+// A row of up to 8,192 positions, in equal runs, a random half of which have zeros. The sizes are
+// powers of two, as those keep in step with code that works in blocks or takes samples.
+fn draw_layout(seed: Int) -> List<Bool> {
+  var rng = random.new(seed)
+  var runs = half_row(2 << rng.below(6), :first)
+  rng.shuffle(edit runs)
+  run_size = 1 << rng.below(8)
+  runs.flat_map(has_zeros => List.filled(run_size, has_zeros))
 }
 
 fn seconds(work: fn()) -> F64 {
@@ -70,15 +82,20 @@ fn check_beats_sorting<T: Half>(what: Str, values: [T], order: Order, edit probl
   }
 }
 
-fn check_odd_like_even<T: Half>(bell: [T], order: Order, edit problems: List<Text>) {
-  (even, odd) = (with_zeros(bell, [true, false]), with_zeros(bell, [false, true]))
+// `even` is bell-shaped values with zeros at the even positions. Unlike the race with sorting, this
+// clearly fails a layout on which picking is only about level.
+fn check_like_even<T: Half>(
+  what: Str,
+  values: [T],
+  even: [T],
+  order: Order,
+  edit problems: List<Text>,
+) {
   for parts in part_lists {
     ratio =
-      time_ratio(() => { _ = pick(odd, parts, order) }, () => { _ = pick(even, parts, order) })
+      time_ratio(() => { _ = pick(values, parts, order) }, () => { _ = pick(even, parts, order) })
     if ratio > 1.5 {
-      problems.push(
-        "odd positions, {order}, {parts.size} parts: {ratio.to_fixed(2)} of even's time"
-      )
+      problems.push("{what}, {order}, {parts.size} parts: {ratio.to_fixed(2)} of even's time")
     }
   }
 }
@@ -86,7 +103,11 @@ fn check_odd_like_even<T: Half>(bell: [T], order: Order, edit problems: List<Tex
 fn find_problems<T: Half>(from_number: fn(F64) -> T) -> List<Text> {
   var problems = List<Text>()
   bell = draw_bell(from_number)
-  for order in Order.all { check_odd_like_even(bell, order, edit problems) }
+  (even, odd) = (with_zeros(bell, [true, false]), with_zeros(bell, [false, true]))
+  for order in Order.all {
+    check_like_even("odd positions", odd, even, order, edit problems)
+  }
+
   for row_size in [2, 4, 64, 128, 256, 512, 1024] {
     for side in Side.all {
       values = with_zeros(bell, half_row(row_size, side))
@@ -94,6 +115,19 @@ fn find_problems<T: Half>(from_number: fn(F64) -> T) -> List<Text> {
         check_beats_sorting("{side} half of each {row_size}", values, order, edit problems)
       }
     }
+  }
+
+  // Among sorted or constant values, zero isn't the only one that keeps coming up.
+  var sorted = copy bell, scratch = copy bell
+  halfsort.sort(edit sorted, edit scratch)
+  constant = List.filled(size, from_number(1.0))
+  shapes = [("bell-shaped", bell), ("sorted", sorted), ("constant", constant)]
+  for seed in 0..drawn_layouts {
+    (shape, others) = shapes[seed % shapes.size]
+    values = with_zeros(others, draw_layout(seed))
+    (what, order) = ("{shape}, layout {seed}", Order.all[seed % 2])
+    check_beats_sorting(what, values, order, edit problems)
+    check_like_even(what, values, even, order, edit problems)
   }
 
   problems
