@@ -3,6 +3,7 @@
 
 part proofs/census
 
+import cpu/simd512
 import ./keys { Half, Order, keys_in, keys_of, nan_key }
 import ./stable { count_below, places }
 import ./tables { read_ahead }
@@ -12,6 +13,12 @@ import ./zeros
 pub const key_count = 1 << 16
 
 pub const block_size = 512
+
+// With fewer copies than this in a block, a key isn't worth taking out.
+const min_copies = block_size / 8
+
+// `zeros.drop` takes whole rows of this many keys.
+const row_size = 32
 
 // Keys are held as pairs of bytes, as `zeros.drop` takes them.
 type Block = [u8; 2 * block_size]
@@ -81,24 +88,30 @@ simd fn count_keys<T: Half>(values: [T], edit counts: [Int], order: Order) {
   claim are_counts_of(counts, all_keys)
   claim never panics
 
+  simd512.enable()
   counts.fill(0)
+  zero_key = keys.key(T.from_bit_pattern(0), order)
   var block: Block = [0; 2 * block_size], common: u16 = 0
   for index in 0..values.size / block_size {
     invariant are_counts_of(counts, all_keys[..index * block_size])
 
     at = index * block_size
     load_keys(values[at..at + block_size], edit block, order)
-    (guess, kept) = drop_common_key(edit block, common)
-    common = guess
-    proof block_is_split(all_keys, at, keys_in(block[..2 * kept]), common)
-    counts[common] += block_size - kept
+    spec seen = all_keys[..at + block_size]
+    prove seen == all_keys[..at] + keys_in(block[..2 * block_size])
+    kept =
+      count_common_keys(edit block, index, zero_key, edit common, edit counts, proof_only(seen))
 
-    // Ask for a later block a little at a time, however few keys this one has left.
+    // Ask for a later block a little at a time, or all at once if this one has no groups left.
+    if kept < 8 {
+      for line in 0..block_size / 32 { values.prefetch(at + 32 * line + read_ahead) }
+    }
+
     step = block_size / max(kept / 8, 1)
     add_keys(
       block[..2 * kept],
       edit counts,
-      proof_only(keys.key(T.from_bit_pattern(0), order)),
+      proof_only(zero_key),
       group => values.prefetch(at + step * group + read_ahead),
     )
   }
@@ -162,23 +175,94 @@ inline fn add_keys(
   }
 }
 
-// Guesses the block's commonest key, which is either the last guess or the key in its middle, and
-// drops that if it's common enough. Returns the guess, and how many keys are left at the front.
-inline fn drop_common_key(edit block: Block, last_guess: u16) -> (u16, Size) {
-  claim result.1 <= block_size
-  claim is_whole_or_without(keys_in(old block), keys_in(block[..2 * result.1]), result.0)
+// Counts and drops the keys that are common in the block at `index`, and returns how many keys are
+// left at its front. It always tries zero, since the sort does, and picking has to beat that. Then
+// it tries `common`, which is the last sample that was dropped, and new samples until one fails.
+inline fn count_common_keys(
+  edit block: Block,
+  index: Size,
+  zero_key: u16,
+  edit common: u16,
+  edit counts: [Int],
+  seen: ProofOnly<List<Int>>,
+) -> Size {
+  proved require are_counted_or_left(seen, counts, keys_in(block[..2 * block_size]))
+  claim result <= block_size and are_counted_or_left(seen, counts, keys_in(block[..2 * result]))
+  claim keys_in(block[..2 * result]).count_of(zero_key) < min_copies
   claim never panics
 
-  middle = block.load_le16(2 * (block_size / 2))
-  (last_count, middle_count) = (count_copies(block, last_guess), count_copies(block, middle))
-  guess = if middle_count > last_count { middle } else { last_guess }
-  if max(middle_count, last_count) < block_size / 8 { return (guess, block_size) }
-  (guess, zeros.drop(edit block, guess))
+  var size = count_if_common(edit block, block_size, zero_key, edit counts, seen)
+  size = count_if_common(edit block, size, common, edit counts, seen)
+  while size >= min_copies {
+    invariant size <= block_size and are_counted_or_left(seen, counts, keys_in(block[..2 * size]))
+    invariant keys_in(block[..2 * size]).count_of(zero_key) < min_copies
+    decreases size
+
+    sample = block.load_le16(2 * sample_position(index, size))
+    kept = count_if_common(edit block, size, sample, edit counts, seen)
+    if kept == size { break }
+    (common, size) = (sample, kept)
+  }
+
+  size
 }
 
-inline fn count_copies(block: Block, key: u16) -> u16 {
+// Values that come in rows could hide a common key from any fixed position. So from one block to
+// the next, this moves on by 0.618 of the size, the golden ratio, which spreads samples evenly.
+inline fn sample_position(index: Size, size: Size) -> Size {
+  proved require 0 < size <= block_size
+  claim result < size
+
+  (Int(u16.wrap(index) *% 40_503) * size) >> 16
+}
+
+// If `key` is common among the block's first `size` keys, counts its copies and drops them. Returns
+// how many keys are left at the front.
+inline fn count_if_common(
+  edit block: Block,
+  size: Size,
+  key: u16,
+  edit counts: [Int],
+  seen: ProofOnly<List<Int>>,
+) -> Size {
+  proved require size <= block_size
+    and are_counted_or_left(seen, counts, keys_in(block[..2 * size]))
+  claim result <= size and are_counted_or_left(seen, counts, keys_in(block[..2 * result]))
+  claim every k in 0..key_count { counts[k] >= (old counts)[k] }
+  claim if size == block_size { keys_in(block[..2 * result]).count_of(key) < min_copies }
+  claim never panics
+
+  // Once one key has gone, another pass over the block only pays for a larger share of it.
+  needed = if size == block_size { min_copies } else { max(min_copies, size / 3) }
+  if count_copies(block[..2 * (size / row_size * row_size)], key) < needed { return size }
+
+  // More copies of the key fill up the last row, and are dropped with the rest.
+  spec before = keys_in(block[..2 * size])
+  end = size.round_up(row_size)
+  for k in size..end {
+    invariant every i in 0..2 * size { block[i] == (old block)[i] }
+    invariant every i in size..k { block[2 * i] + 256 * block[2 * i + 1] == key }
+
+    block.store_le16(2 * k, key)
+  }
+
+  proof only_copies_are_dropped(before, keys_in(block[..2 * end]), key)
+  kept = zeros.drop(edit block[..2 * end], key)
+  counts[key] += size - kept
+  kept
+}
+
+inline fn count_copies(bytes: [u8], key: u16) -> u16 {
+  proved require bytes.size <= 2 * block_size
+  claim result == keys_in(bytes).count_of(key)
+
   var count: u16 = 0
-  for k in 0..block_size { count += u16(block.load_le16(2 * k) == key) }
+  for k in 0..bytes.size / 2 {
+    invariant count == keys_in(bytes)[..k].count_of(key)
+
+    count += u16(bytes.load_le16(2 * k) == key)
+  }
+
   count
 }
 

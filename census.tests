@@ -116,6 +116,24 @@ test "every place agrees with the model when the commonest key changes from bloc
   expect_like_model(bits, every_part(size), size, each(Order.all))
 }
 
+// Dropping the zeros leaves each possible part of a last row, for the other two to be dropped from.
+test "every place agrees with the model when a block has several common keys" {
+  zero_count = block_size / 2 + each(0..row_size)
+  var rng = random.new(zero_count)
+  var block: List<u16> = List.filled_by(block_size, at => if at < zero_count {
+    0x0000
+  } else if at % 8 == 0 {
+    u16(rng.below(1 << 16))
+  } else if at % 2 == 0 {
+    0x8000
+  } else {
+    0x3c00
+  })
+
+  rng.shuffle(edit block)
+  expect_like_model(block + block, every_part(2 * block_size), 2 * block_size, each(Order.all))
+}
+
 test "a shuffle of every bit pattern agrees with the model" {
   var bits = List.filled_by(1 << 16, i => u16(i)), rng = random.new(1)
   rng.shuffle(edit bits)

@@ -12,26 +12,30 @@ spec fn have_grown_by(before: [Int], counts: [Int], added: [Int]) -> Bool {
     and every key in 0..key_count { counts[key] == before[key] + added.count_of(key) }
 }
 
-spec fn is_whole_or_without(block: [Int], kept: [Int], dropped: Int) -> Bool {
-  kept == block or kept == block.filter(key => key != dropped)
+// Each key that was `seen` is either in the counts or still `left` in the block.
+spec fn are_counted_or_left(seen: [Int], counts: [Int], left: [Int]) -> Bool {
+  seen.size <= Size.max_items() and counts.size == key_count and every key in 0..key_count {
+    counts[key] >= 0 and counts[key] + left.count_of(key) == seen.count_of(key)
+  }
 }
 
-// Each key of the block at `at` was either kept, or is one of the copies that were dropped.
-proof fn block_is_split(all_keys: [Int], at: Int, kept: [Int], dropped: Int) {
-  require 0 <= at, at + block_size <= all_keys.size
-  require is_whole_or_without(all_keys[at..at + block_size], kept, dropped)
-  claim every key in 0..key_count {
-    all_keys[..at + block_size].count_of(key)
-      == all_keys[..at].count_of(key)
-        + kept.count_of(key)
-        + if key == dropped { block_size - kept.size } else { 0 }
+// Dropping a key from a block that's padded with it leaves just the block's other keys.
+proof fn only_copies_are_dropped(block: [Int], padded: [Int], dropped: Int) {
+  spec kept = padded.filter(key => key != dropped)
+
+  require block.size <= padded.size
+  require every i in 0..padded.size {
+    padded[i] == if i < block.size { block[i] } else { dropped }
   }
 
-  block = all_keys[at..at + block_size]
-  prove every key in 0..key_count {
-    block.count_of(key)
-      == kept.count_of(key) + if key == dropped { block_size - kept.size } else { 0 }
+  claim kept.size == block.size - block.count_of(dropped)
+  claim every key in 0..key_count {
+    kept.count_of(key) == if key == dropped { 0 } else { block.count_of(key) }
   }
+
+  prove padded == block + padded[block.size..]
+  prove padded[block.size..].filter(key => key != dropped).size == 0
+  prove kept == block.filter(key => key != dropped)
 }
 
 // A key's values take the places that follow those of all the lower keys.
