@@ -58,6 +58,34 @@ test "zeros keep their signs, infinity is a number, and there may be no parts" {
   expect_case(values, [], 4, :ascending, 4, [])
 }
 
+fn zeros_at_odd_positions() -> List<F64> {
+  row = [F64.from_bits(1 << 63), 0.0, 1.0, 0.0, nan, 0.0]
+  List.filled_by(6000, at => row[at % row.size]) + [-2.0]
+}
+
+const edge_parts = [1, 2, 1001, 1002, 4001, 4002, 5001]
+const edge_answers = [-2.0, F64.from_bits(1 << 63), F64.from_bits(1 << 63), 0.0, 0.0, 1.0, 1.0]
+
+fn pick_edges<T: Decoded>(scratch_size: Size) -> (Size, List<T>) {
+  values = zeros_at_odd_positions().map(T.of_number)
+  var answers = List.filled(edge_parts.size, T.of_number(7.0))
+  var scratch = List.filled(scratch_size, -77)
+  count = halfsort.percentiles(values, edge_parts, 5001, edit answers, edit scratch)
+  (count, answers)
+}
+
+test "zeros at the odd positions are kept apart from -0, NaNs and other common values" {
+  expect_case(zeros_at_odd_positions(), edge_parts, 5001, :ascending, 5001, edge_answers)
+}
+
+test "65,536 items of scratch space are enough, and one fewer panics" {
+  expect pick_edges<F16>(65_536) == (5001, edge_answers.map(F16.from_f64))
+  expect pick_edges<BF16>(65_536) == (5001, edge_answers.map(BF16.from_f64))
+  sim.allow_panics(2)
+  expect tasks.isolated(() => pick_edges<F16>(65_535)) fails tasks.StopReport { .. }
+  expect tasks.isolated(() => pick_edges<BF16>(65_535)) fails tasks.StopReport { .. }
+}
+
 test "with no values, or only NaNs, nothing is written" {
   values = List.filled(each(0, 3, block_size), nan)
   expect_case(values, [0, 50, 100], 100, each(Order.all), 0, [7.0, 7.0, 7.0])
