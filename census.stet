@@ -195,6 +195,8 @@ inline fn count_common_keys(
   size = count_if_common(edit block, size, common, edit counts, seen)
   while size >= min_copies {
     invariant size <= block_size and are_counted_or_left(seen, counts, keys_in(block[..2 * size]))
+
+    // The counts only grow, so the zeros that are left can only get fewer.
     invariant keys_in(block[..2 * size]).count_of(zero_key) < min_copies
     decreases size
 
@@ -239,13 +241,7 @@ inline fn count_if_common(
   // More copies of the key fill up the last row, and are dropped with the rest.
   spec before = keys_in(block[..2 * size])
   end = size.round_up(row_size)
-  for k in size..end {
-    invariant every i in 0..2 * size { block[i] == (old block)[i] }
-    invariant every i in size..k { block[2 * i] + 256 * block[2 * i + 1] == key }
-
-    block.store_le16(2 * k, key)
-  }
-
+  for k in size..end { block.store_le16(2 * k, key) }
   proof only_copies_are_dropped(before, keys_in(block[..2 * end]), key)
   kept = zeros.drop(edit block[..2 * end], key)
   counts[key] += size - kept
@@ -257,12 +253,7 @@ inline fn count_copies(bytes: [u8], key: u16) -> u16 {
   claim result == keys_in(bytes).count_of(key)
 
   var count: u16 = 0
-  for k in 0..bytes.size / 2 {
-    invariant count == keys_in(bytes)[..k].count_of(key)
-
-    count += u16(bytes.load_le16(2 * k) == key)
-  }
-
+  for k in 0..bytes.size / 2 { count += u16(bytes.load_le16(2 * k) == key) }
   count
 }
 

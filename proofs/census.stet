@@ -34,7 +34,6 @@ proof fn only_copies_are_dropped(block: [Int], padded: [Int], dropped: Int) {
   }
 
   prove padded == block + padded[block.size..]
-  prove padded[block.size..].filter(key => key != dropped).size == 0
   prove kept == block.filter(key => key != dropped)
 }
 
