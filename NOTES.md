@@ -31,7 +31,10 @@
   number of values.
 - Picking has to be quicker than copying and sorting, for the best 50 of 128,000 scores, and for 3
   or 101 percentiles of 16 million readings. That goes for values that are shuffled, already sorted
-  either way, or half zeros.
+  either way, or half zeros. For percentiles, it holds wherever the zeros fall, in either format and
+  order.
+- Percentiles of bell-shaped values with zeros at the odd positions may take at most half as long
+  again as with zeros at the even ones.
 - No arrangement of the values may make the time to pick grow with their number times the number
   wanted.
 - An array is in order if sorting it would change nothing. So it may have ties, with their indexes

@@ -115,7 +115,8 @@ stack, and the other calls use about 12 KB at most.
 `first_few` counts the keys twice, a byte at a time, to find where the cut falls. Then it copies out
 what makes the cut, and sorts only that (leading.stet). `percentiles` counts every key in one pass,
 and searches the running totals for each part (census.stet). So each takes time for the values plus
-time for the answers, however the values are arranged.
+time for the answers, however the values are arranged. Where +0 or another value keeps coming up,
+`percentiles` counts its copies a block at a time. It always looks for +0, and samples for the rest.
 
 Turning round checks the order in one pass, and reverses the numbers. With indexes, it first
 reverses those of each run of ties, so that they end up in their order (turning.stet). Its time is
@@ -156,15 +157,15 @@ Without AVX-512, turning takes about 0.04 ms longer. To time them, build with
 `stet build bench/turning.stet -o tmp/turning`, and run `tmp/turning`.
 
 ### Picking against copying and sorting
-These are for bell-shaped values in either format, on one core of an Emerald Rapids at 2.1 GHz.
+These are for bell-shaped values in either format, on one core of a 2.7 GHz Xeon with AVX-512.
 
 | Values | Best 50 of 128,000 | By sorting | 3 or 101 percentiles of 16 million | By sorting |
 |-|-|-|-|-|
-| Shuffled | 0.14 to 0.17 ms | 0.47 to 0.56 ms | 10 to 15 ms | 37 to 51 ms |
-| Sorted either way | 0.06 to 0.08 ms | 0.44 to 0.49 ms | 8 to 12 ms | 45 to 54 ms |
-| Half zeros | 0.14 to 0.17 ms | 0.44 to 0.49 ms | 9 to 13 ms | 24 to 37 ms |
+| Shuffled | 0.09 to 0.15 ms | 0.30 to 0.35 ms | 7 to 9 ms | 24 to 29 ms |
+| Sorted either way | 0.04 to 0.05 ms | 0.30 to 0.33 ms | 4 to 7 ms | 29 to 34 ms |
+| Half zeros, at random or in rows | 0.09 to 0.15 ms | 0.29 to 0.33 ms | 5 to 7 ms | 17 to 24 ms |
 
-In about one run in six, picking took up to twice those times, and was still the quicker. To time
+In an occasional run, picking took about twice those times, and was still the quicker. To time
 them, build with `stet build bench/picking.stet -o tmp/picking`, and run `tmp/picking`.
 
 Sorting is quicker for some other jobs. `percentiles` takes at least 40 µs, which would sort about
@@ -221,6 +222,9 @@ positions. A call that gets one wrong panics before it changes anything.
 - The tests compare each form, and the turning and picking calls, with a comparison sort of decoded
   values. They try the limit on ranks and positions with a small type that stands in for `u32`.
 - test/long_arrays.stet compares the built calls with the general form on long arrays.
+- test/long_percentiles.stet checks known percentiles of 16 million values.
+- test/half_zeros.sh checks that `percentiles` beats copying and sorting on 16 million values that
+  are half zeros, in 26 layouts.
 - test/own_types.sh checks that a caller's own `Half` or `Rank` doesn't compile.
 - test/generic_library.sh checks that a caller's library can be proved when it's generic over them.
   slow/generic_picking.sh, which is run by hand, does the same for picking.
