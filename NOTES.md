@@ -1,10 +1,7 @@
 # Notes
 
 ## Open questions
-- **Should turning an array round also reverse its NaNs and its ties?** The ticket says "end for
-  end", and none of its cases has either. Taken literally, that would put NaNs before the numbers,
-  against rule 2, and ties' indexes backward, against rule 4. Those rules are kept: NaNs stay at the
-  end, and ties keep their order. So the result is just what sorting again in the other order gives.
+None.
 
 ## Rules that must always hold
 1. My numbers come out in numeric order, with -0 just below +0.
@@ -40,4 +37,5 @@
 - An array is in order if sorting it would change nothing. So it may have ties, with their indexes
   in any order, and any NaNs must be at its end. Turning round refuses any other array.
 - The time to turn an array round may grow only in proportion to the number of values. For a row of
-  128,000 with its row numbers, it has to be quicker than sorting again.
+  128,000 with its row numbers, it has to be quicker than sorting again, but only if those are plain
+  integers.

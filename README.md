@@ -143,8 +143,12 @@ that's already in order. To compare the two at any size, build with
 `stet build bench/main.stet -o tmp/bench`, and run `tmp/bench 1000000`.
 
 ### Turning round against sorting again
-These are for a row of 128,000 with `u32` row numbers, on one core of an AMD EPYC (Zen 5). The time
-depends on how the ties fall.
+Turning round is only promised to beat sorting again when the indexes are plain integers. With any
+other type of index it may be the slower, though its time still grows in proportion to the number of
+values.
+
+These times are for a row of 128,000 with `u32` row numbers, on one core of an AMD EPYC (Zen 5).
+They depend on how the ties fall.
 
 | Values | Turning round | Sorting again |
 |-|-|-|
