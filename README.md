@@ -73,7 +73,8 @@ demo/main.stet finds percentiles and the largest few. Build it with
 
 ### Turning round
 The order that you pass is the one that the values are in now. They're in that order if sorting
-them would change nothing, so any NaNs have to be at the end.
+them would change nothing. So they may have ties, with their indexes in any order, and any NaNs have
+to be at the end.
 
 You get just what sorting again in the other order would give. That's the array end for end, except
 that NaNs stay last, and values that tie keep their order. Turning it back gives what you began
@@ -143,9 +144,9 @@ that's already in order. To compare the two at any size, build with
 `stet build bench/main.stet -o tmp/bench`, and run `tmp/bench 1000000`.
 
 ### Turning round against sorting again
-Turning round is only promised to beat sorting again when the indexes are plain integers. With any
-other type of index it may be the slower, though its time still grows in proportion to the number of
-values.
+Turning round is promised to beat sorting again for a row of 128,000 whose row numbers are plain
+integers. With any other type of index it may be the slower, though its time still grows only in
+proportion to the number of values.
 
 These times are for a row of 128,000 with `u32` row numbers, on one core of an AMD EPYC (Zen 5).
 They depend on how the ties fall.
