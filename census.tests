@@ -58,6 +58,13 @@ test "zeros keep their signs, infinity is a number, and there may be no parts" {
   expect_case(values, [], 4, :ascending, 4, [])
 }
 
+test "bits that are NaNs as half floats are counted as bfloat16 values" {
+  bits: [u16; 4] = [0x7c01, 0x3c00, 0x7f80, 0xfc01]
+  expect_answers(bits.map(F16.from_bits), [0, 3, 4], 4, :ascending, 1, [F16.from_bits(0x3c00); 3])
+  answers = [u16(0xfc01), 0x7c01, 0x7f80].map(BF16.from_bits)
+  expect_answers(bits.map(BF16.from_bits), [0, 3, 4], 4, :ascending, 4, answers)
+}
+
 fn zeros_at_odd_positions() -> List<F64> {
   row = [F64.from_bits(1 << 63), 0.0, 1.0, 0.0, nan, 0.0]
   List.filled_by(6000, at => row[at % row.size]) + [-2.0]

@@ -250,3 +250,35 @@ test "a number can be rebuilt from its key" {
     expect bfloat.to_f32().is_nan() or keys.number_with<BF16>(key(bfloat, order), order) == bfloat
   }
 }
+
+const nan = 0.0 / 0.0
+
+fn expect_counts_from_the_slice<T: Decoded>() {
+  values = [9.0, 4.0, nan, 6.0, 4.0, -1.0].map(T.of_number)
+  var picked = copy values[..2], scratch = copy picked, positions = [0; 2], spare = [0; 4]
+  count =
+    first_few(values[1..5], edit picked, edit positions, edit scratch, edit spare, :descending)
+  expect count == 2 and picked == [6.0, 4.0].map(T.of_number) and positions == [2, 0]
+
+  var ranks = [0; 4]
+  rank(values[1..5], edit ranks, edit spare)
+  expect ranks == [0, 3, 2, 1]
+}
+
+test "positions and ranks count from the start of the slice that was passed" {
+  expect_counts_from_the_slice<F16>()
+  expect_counts_from_the_slice<BF16>()
+}
+
+fn expect_searches_by_key<T: Decoded>() {
+  values = [8.0, 0.5, 0.5, 0.0, -0.0, -2.0, nan].map(T.of_number)
+  for (sought, lower_count) in [(0.5, 1), (0.25, 3), (-0.0, 4), (-F64.infinity(), 6), (nan, 6)] {
+    sought_key = key(T.of_number(sought), :descending)
+    expect values.partition_point(value => key(value, :descending) < sought_key) == lower_count
+  }
+}
+
+test "a descending array can be searched by its keys" {
+  expect_searches_by_key<F16>()
+  expect_searches_by_key<BF16>()
+}

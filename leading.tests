@@ -44,6 +44,12 @@ test "where the cut falls among ties, the earliest are picked" {
   expect_case(values, each(Order.all), 0, [], [])
 }
 
+test "zeros are picked by their signs, and then by their positions" {
+  values = [0.0, -0.0, 0.0, -0.0]
+  expect_case(values, :ascending, 3, [-0.0, -0.0, 0.0], [1, 3, 0])
+  expect_case(values, :descending, 3, [0.0, 0.0, -0.0], [0, 2, 1])
+}
+
 test "the order is ascending by default" {
   var picked = [F16.from_bits(0)], scratch = copy picked, positions = [0], spare = [0]
   values = [3.0, 1.0, 2.0].map(F16.from_f64)

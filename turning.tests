@@ -192,3 +192,32 @@ test "one pair that's out of order is found wherever it is" {
   expect_case_refused(values, :ascending)
   expect_case_refused(values.reversed(), :descending)
 }
+
+fn expect_slice_turns<T: Decoded>() {
+  nan = 0.0 / 0.0
+  var values = [9.0, 1.0, 2.0, 2.0, nan, 0.0].map(T.of_number), indexes = [0, 1, 2, 3, 4, 5]
+  expect not turn_round_with_indexes(edit values, edit indexes)
+  expect turn_round_with_indexes(edit values[1..5], edit indexes[1..5])
+  expect values == [9.0, 2.0, 2.0, 1.0, nan, 0.0].map(T.of_number)
+  expect indexes == [0, 2, 3, 1, 4, 5]
+}
+
+test "a slice that's in order turns round, though the whole array is refused" {
+  expect_slice_turns<F16>()
+  expect_slice_turns<BF16>()
+}
+
+// The indexes are a NaN, -0, a signaling NaN and +0.
+fn expect_float_indexes_keep_their_bits<T: Decoded>() {
+  var values = [2.0, 1.0, 2.0, 1.0].map(T.of_number), scratch = copy values
+  var column = [u16(0x7e01), 0x8000, 0xfc02, 0x0000].map(F16.from_bits), spare = copy column
+  halfsort.sort_with_indexes(edit values, edit column, edit scratch, edit spare)
+  expect column.map(index => index.bits()) == [0x8000, 0x0000, 0x7e01, 0xfc02]
+  expect turn_round_with_indexes(edit values, edit column)
+  expect column.map(index => index.bits()) == [0x7e01, 0xfc02, 0x8000, 0x0000]
+}
+
+test "indexes that are half floats keep their bits, when they're sorted and turned round" {
+  expect_float_indexes_keep_their_bits<F16>()
+  expect_float_indexes_keep_their_bits<BF16>()
+}
