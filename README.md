@@ -104,23 +104,23 @@ The sorts always make two byte-wide passes, in a form that suits the array's siz
 
 | Values | Call | Form |
 |-|-|-|
-| Up to 256 | All | Low byte and then high, with counts that fit in bytes (short.stet) |
-| From 16,384 | `sort_with_indexes` | High byte and then low, within each bucket (carrying.stet) |
-| From 262,144 | `sort` | The same order, moving only the keys' low bytes, and only counting zeros (bare.stet) |
-| From 263,232 | `rank` | Counts every key in the scratch space, and moves nothing (ranking.stet) |
-| In between, or from 2^32 | All | The general form, by low byte and then high (passes.stet) |
+| Up to 256 | All | Low byte and then high, with counts that fit in bytes (sorting/short.stet) |
+| From 16,384 | `sort_with_indexes` | High byte and then low, within each bucket (sorting/long_sort_with_indexes.stet) |
+| From 262,144 | `sort` | The same order, moving only the keys' low bytes, and only counting zeros (sorting/long_sort.stet) |
+| From 263,232 | `rank` | Counts every key in the scratch space, and moves nothing (sorting/long_rank.stet) |
+| In between, or from 2^32 | All | The general form, by low byte and then high (sorting/general.stet) |
 
 `Int` ranks are counted in the scratch space from 2^32 values too. A long `sort` uses about 50 KB of
 stack, and the other calls use about 12 KB at most.
 
 `first_few` counts the keys twice, a byte at a time, to find where the cut falls. Then it copies out
-what makes the cut, and sorts only that (leading.stet). `percentiles` counts every key in one pass,
-and searches the running totals for each part (census.stet). So each takes time for the values plus
+what makes the cut, and sorts only that (picking/pick_first_few.stet). `percentiles` counts every key in one pass,
+and searches the running totals for each part (picking/pick_percentiles.stet). So each takes time for the values plus
 time for the answers, however the values are arranged. Where +0 or another value keeps coming up,
 `percentiles` counts its copies a block at a time. It always looks for +0, and samples for the rest.
 
 Turning round checks the order in one pass, and reverses the numbers. With indexes, it first
-reverses those of each run of ties, so that they end up in their order (turning.stet). Its time is
+reverses those of each run of ties, so that they end up in their order (turning/turning.stet). Its time is
 in proportion to the number of values.
 
 ## Speed

@@ -6,18 +6,18 @@
 
 pub module
 
-import ./bare
-import ./carrying
-import ./census { is_number_at, place_for }
+import ./sorting/long_sort
+import ./sorting/long_sort_with_indexes
+import ./picking/pick_percentiles { is_number_at, place_for }
 import ./keys
-import ./leading
-import ./passes
+import ./picking/pick_first_few
+import ./sorting/general
 import ./rank_types
-import ./ranking
-import ./short
+import ./sorting/long_rank
+import ./sorting/short
 import ./stable { is_moved }
 import ./tables
-import ./turning
+import ./turning/turning
 
 // The types that can be sorted, which are F16 and BF16. No other type can be made one.
 pub trait Half = keys.Half
@@ -66,10 +66,10 @@ pub fn sort<T: Half>(edit values: [T], edit scratch: [T], order: Order = :ascend
   edit space = scratch[..values.size]
   if values.size <= short.max_size {
     short.sort(edit values, order)
-  } else if bare.min_size <= values.size <= tables.max_size {
-    bare.sort(edit values, edit space, order)
+  } else if long_sort.min_size <= values.size <= tables.max_size {
+    long_sort.sort(edit values, edit space, order)
   } else {
-    passes.sort(edit values, edit space, order)
+    general.sort(edit values, edit space, order)
   }
 }
 
@@ -98,10 +98,10 @@ pub fn sort_with_indexes<T: Half, I: Plain>(
   edit index_space = index_scratch[..values.size]
   if values.size <= short.max_size {
     short.sort_with_indexes(edit values, edit indexes, edit space, edit index_space, order)
-  } else if carrying.min_size <= values.size <= tables.max_size {
-    carrying.sort(edit values, edit indexes, edit space, edit index_space, order)
+  } else if long_sort_with_indexes.min_size <= values.size <= tables.max_size {
+    long_sort_with_indexes.sort(edit values, edit indexes, edit space, edit index_space, order)
   } else {
-    passes.sort_with_indexes(edit values, edit indexes, edit space, edit index_space, order)
+    general.sort_with_indexes(edit values, edit indexes, edit space, edit index_space, order)
   }
 }
 
@@ -172,10 +172,10 @@ pub fn rank<T: Half, R: Rank>(
   edit space = scratch[..values.size]
   if values.size <= short.max_size {
     short.rank(values, edit ranks, order)
-  } else if ranking.min_size <= values.size <= R.max_rank {
-    ranking.rank(values, edit ranks, edit space, order)
+  } else if long_rank.min_size <= values.size <= R.max_rank {
+    long_rank.rank(values, edit ranks, edit space, order)
   } else {
-    passes.rank(values, edit ranks, edit space, order)
+    general.rank(values, edit ranks, edit space, order)
   }
 }
 
@@ -212,7 +212,7 @@ pub fn first_few<T: Half, R: Rank>(
   claim never allocates
   claim never frees
 
-  count = leading.gather(values, edit picked, edit positions, order)
+  count = pick_first_few.gather(values, edit picked, edit positions, order)
   spec (gathered, sources) = (picked[..count], positions[..count])
   sort_with_indexes(
     edit picked[..count],
@@ -221,7 +221,7 @@ pub fn first_few<T: Half, R: Rank>(
     edit position_scratch,
     order,
   )
-  proof leading.sorting_finishes(
+  proof pick_first_few.sorting_finishes(
     values,
     gathered,
     sources,
@@ -233,7 +233,7 @@ pub fn first_few<T: Half, R: Rank>(
 }
 
 // How many Ints of scratch space `percentiles` needs, however many values and parts there are.
-pub const percentile_scratch_size = census.key_count
+pub const percentile_scratch_size = pick_percentiles.key_count
 
 // The largest whole that `percentiles` takes.
 pub const max_whole = 1_000_000_000
@@ -266,5 +266,5 @@ pub fn percentiles<T: Half>(
   claim never frees
 
   edit space = scratch[..percentile_scratch_size]
-  census.percentiles(values, parts, whole, edit answers, edit space, order)
+  pick_percentiles.percentiles(values, parts, whole, edit answers, edit space, order)
 }

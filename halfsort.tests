@@ -135,7 +135,7 @@ fn row_for(at: Int) -> Row {
 }
 
 test "indexes that are records move whole, in each form of the sort" {
-  size = each(short.max_size, short.max_size + 1, carrying.min_size)
+  size = each(short.max_size, short.max_size + 1, long_sort_with_indexes.min_size)
   (input, order) = (draw_bits(:few_high_bytes, size, 1).map(F16.from_bits), each(Order.all))
   var values = copy input, scratch = copy input
   var rows = List.filled_by(size, row_for), row_scratch = List.filled(size, row_for(0))
@@ -194,7 +194,7 @@ test "too few or too many ranks panic, and so does a short scratch buffer" {
 }
 
 // Stands in for u32, with a limit that a test can reach. Like u32, it panics on a larger number.
-const max_small_rank = ranking.min_size
+const max_small_rank = long_rank.min_size
 data SmallRank { number: Int } where 0 <= number <= max_small_rank
 
 SmallRank is BuiltIn

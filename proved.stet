@@ -1,13 +1,13 @@
 // The package's laws, stated for both formats.
 
 import half { BF16, F16 }
-import ./census
+import ./picking/pick_percentiles
 import ./counting
 import ./halfsort { Half, Order, key }
 import ./keys
 import ./rank_types { Rank }
 import ./stable
-import ./turning
+import ./turning/turning
 
 const negative_zero_bits: u16 = 0x8000
 
@@ -311,7 +311,7 @@ pub fn percentiles_and_sorted<T: Half>(
       if is_first_to_reach(k, count, parts[i], whole) { identical(answers[i], values[k - 1]) }
     }
   } by {
-    census.number_is_in_sorted(answers[i], k - 1, input, values, order)
+    pick_percentiles.number_is_in_sorted(answers[i], k - 1, input, values, order)
   }
 
   (count, answers, values)

@@ -4,11 +4,11 @@
 
 import half { BF16, F16 }
 import random
-import ../bare
-import ../carrying
+import ../sorting/long_sort
+import ../sorting/long_sort_with_indexes
 import ../halfsort { Half, Order }
-import ../passes
-import ../ranking
+import ../sorting/general
+import ../sorting/long_rank
 
 type Shape = any_bits | bell | half_zeros | drifting | constant | ramp
 
@@ -55,7 +55,7 @@ fn turns_agree<T: Half + Equal>(input: [T], sorted: [T], sources: [u32], order: 
   other: Order = if order is :ascending { :descending } else { :ascending }
   var turned = copy input, turned_sources = List.filled_by(input.size, at => u32(at))
   var scratch = copy input, spare = copy sources
-  passes.sort_with_indexes(edit turned, edit turned_sources, edit scratch, edit spare, other)
+  general.sort_with_indexes(edit turned, edit turned_sources, edit scratch, edit spare, other)
 
   var alone = copy sorted, carried = copy sorted, indexes = copy sources
   halfsort.turn_round(edit alone, order)
@@ -72,7 +72,7 @@ fn agrees<T: Half + Equal>(input: [T], order: Order) -> Bool {
   scratch.extend(spare)
   index_scratch.extend(spare_indexes)
   var sorted = copy input, sources = copy positions
-  passes.sort_with_indexes(edit sorted, edit sources, edit scratch, edit index_scratch, order)
+  general.sort_with_indexes(edit sorted, edit sources, edit scratch, edit index_scratch, order)
 
   var alone = copy input, carried = copy input, indexes = copy positions, ranks = copy positions
   halfsort.sort(edit alone, edit scratch, order)
@@ -90,7 +90,7 @@ fn agrees<T: Half + Equal>(input: [T], order: Order) -> Bool {
 
 fn main() -> u8 {
   var sizes: List<Int> = [4_000_037], code: u8 = 0
-  for size in [carrying.min_size, bare.min_size, ranking.min_size] {
+  for size in [long_sort_with_indexes.min_size, long_sort.min_size, long_rank.min_size] {
     sizes.extend([size - 1, size])
   }
 

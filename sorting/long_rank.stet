@@ -1,12 +1,12 @@
 // Ranks a long array without moving it. The scratch space has room to count every key, and a
 // value's rank is the number of lower keys plus the number of earlier values with the same one.
 
-part proofs/ranking
+part proofs/long_rank
 
-import ./keys { Half, Order, keys_of }
-import ./rank_types { Rank }
-import ./stable { count_below, place, places }
-import ./tables { read_ahead }
+import ../keys { Half, Order, keys_of }
+import ../rank_types { Rank }
+import ../stable { count_below, place, places }
+import ../tables { read_ahead }
 
 // The array is worked through in this many parts side by side, each with its own table, so that in
 // a run of similar values one increment doesn't have to wait for the one before it.

@@ -1,11 +1,11 @@
 // The general form of the sorts and the ranking, which goes by the low byte and then by the high
 // one. It works for any size, and is what the other forms are tested against.
 
-import ./buckets
-import ./counting { Counts, are_counts_of }
-import ./keys { Byte, Half, Order, digit, digits_of, keys_of }
-import ./rank_types { Rank }
-import ./stable { is_moved, places, places_are_stable_order }
+import ../buckets
+import ../counting { Counts, are_counts_of }
+import ../keys { Byte, Half, Order, digit, digits_of, keys_of }
+import ../rank_types { Rank }
+import ../stable { is_moved, places, places_are_stable_order }
 
 pub simd fn sort<T: Half>(edit values: [T], edit scratch: [T], order: Order) {
   require scratch.size >= values.size

@@ -2,9 +2,9 @@ import half { BF16, F16 }
 import random
 import sim
 import tasks
-import ./halfsort { percentile_scratch_size }
-import ./mixes { Mix, draw_bits }
-import ./model { Decoded }
+import ../halfsort { percentile_scratch_size }
+import ../mixes { Mix, draw_bits }
+import ../model { Decoded }
 
 // The answers start as 7s.
 fn expect_answers<T: Decoded>(

@@ -1,9 +1,9 @@
 import half { BF16, F16 }
 import sim
 import tasks
-import ./halfsort { turn_round, turn_round_with_indexes }
-import ./mixes { Mix, draw_bits }
-import ./model { Decoded }
+import ../halfsort { turn_round, turn_round_with_indexes }
+import ../mixes { Mix, draw_bits }
+import ../model { Decoded }
 
 // `==` on 16-bit floats compares their bits, so these checks also see a changed NaN or zero.
 data Column<T: Decoded> { values: List<T>, indexes: List<Int> }

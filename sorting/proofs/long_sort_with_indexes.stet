@@ -1,6 +1,6 @@
 // Why sorting by the high byte, and then each bucket by the low byte, sorts by the whole key.
 
-part of carrying
+part of long_sort_with_indexes
 
 // The keys are grouped by high byte, with each group where a sort of `highs` would put it.
 spec fn are_in_buckets(all_keys: [Int], highs: [Int]) -> Bool {

@@ -2,13 +2,13 @@
 // byte within each bucket. Real data has few high bytes, so the first pass has few runs of writes
 // to keep in the cache, and the second mostly has only the indexes to move.
 
-part proofs/carrying
+part proofs/long_sort_with_indexes
 
-import ./keys { Half, Order, digits_of, keys_of }
+import ../keys { Half, Order, digits_of, keys_of }
 import ./runs
 import ./short
-import ./stable { count_below, is_moved, is_moved_up_to, places, places_are_stable_order }
-import ./tables { Table, max_size, read_ahead }
+import ../stable { count_below, is_moved, is_moved_up_to, places, places_are_stable_order }
+import ../tables { Table, max_size, read_ahead }
 
 // Below this, setting up each bucket costs more than these passes save.
 pub const min_size = 1 << 14

@@ -2,14 +2,14 @@
 // the keys, a byte at a time, to find the one where the cut falls. A third copies out what makes
 // the cut. A heap of the best so far would be far slower on values that keep getting better.
 
-part proofs/leading
+part proofs/pick_first_few
 
-import ./buckets { digits_of }
-import ./counting { Counts, are_counts_of }
-import ./keys { Half, Order, keys_of, nan_key }
-import ./rank_types { Rank }
-import ./stable { count_below, is_moved, places }
-import ./tables { read_ahead }
+import ../buckets { digits_of }
+import ../counting { Counts, are_counts_of }
+import ../keys { Half, Order, keys_of, nan_key }
+import ../rank_types { Rank }
+import ../stable { count_below, is_moved, places }
+import ../tables { read_ahead }
 
 // Values are counted this many at a time, so that the tables' 32-bit counts do for any array.
 pub const chunk_size = 1 << 18

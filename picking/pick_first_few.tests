@@ -2,9 +2,9 @@ import half { BF16, F16 }
 import random
 import sim
 import tasks
-import ./halfsort { first_few }
-import ./mixes { Mix, draw_bits }
-import ./model { Decoded }
+import ../halfsort { first_few }
+import ../mixes { Mix, draw_bits }
+import ../model { Decoded }
 
 // What the call returns, and all of both output buffers, which start full of 7s.
 data Picks { count: Int, bits: List<u16>, positions: List<Int> }

@@ -2,15 +2,15 @@
 // first pass, by the high byte, only has to keep each key's low byte, in any order. The second
 // counts those within each bucket, and writes the numbers from the counts.
 
-part proofs/bare
+part proofs/long_sort
 
-import ./keys { Half, Order, keys_in, keys_of, nan_key }
+import ../keys { Half, Order, keys_in, keys_of, nan_key }
 import ./pages
 import ./runs
-import ./stable { count_below, is_moved, places }
-import ./tables { Table, max_size, read_ahead, sum_below }
+import ../stable { count_below, is_moved, places }
+import ../tables { Table, max_size, read_ahead, sum_below }
 import ./trays { Buckets }
-import ./zeros
+import ../zeros
 
 // Below this, values that are spread over every bucket are quicker to sort the general way.
 pub const min_size = 1 << 18

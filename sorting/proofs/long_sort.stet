@@ -1,7 +1,7 @@
 // Why the NaNs that were gathered, and the numbers that are written from counts, end up where a
 // stable sort would put them.
 
-part of bare
+part of long_sort
 
 // Each key was either added to a bucket, or dropped and counted as a zero.
 spec fn are_accounted_for(all_keys: [Int], added: [Int], zero_key: Int, zero_count: Int) -> Bool {

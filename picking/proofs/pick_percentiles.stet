@@ -1,6 +1,6 @@
 // Why the counts are right though some keys are dropped, and why their totals lead to each place.
 
-part of census
+part of pick_percentiles
 
 spec fn are_counts_of(counts: [Int], counted: [Int]) -> Bool {
   counts.size == key_count and every key in 0..key_count { counts[key] == counted.count_of(key) }

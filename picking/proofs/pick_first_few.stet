@@ -1,7 +1,7 @@
 // Why the cut is in the right place, and why sorting what makes it gives the start of the full
 // sort.
 
-part of leading
+part of pick_first_few
 
 // Exactly `count` of the keys make the cut.
 spec fn is_cut(all_keys: [Int], cut: Cut, count: Int) -> Bool {

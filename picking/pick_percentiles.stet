@@ -1,13 +1,13 @@
 // Finds the number at any place in the sort from a count of every key, which takes one pass over
 // the values. Numbers that tie have the same bits, so the key is enough to rebuild the number.
 
-part proofs/census
+part proofs/pick_percentiles
 
 import cpu/simd512
-import ./keys { Half, Order, keys_in, keys_of, nan_key }
-import ./stable { count_below, places }
-import ./tables { read_ahead }
-import ./zeros
+import ../keys { Half, Order, keys_in, keys_of, nan_key }
+import ../stable { count_below, places }
+import ../tables { read_ahead }
+import ../zeros
 
 // The scratch space has one count for each key.
 pub const key_count = 1 << 16

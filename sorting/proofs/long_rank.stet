@@ -1,6 +1,6 @@
 // What the slots hold as the sweeps go along, and why that gives each value its rank.
 
-part of ranking
+part of long_rank
 
 // Where a part begins, among `size` values. The part after the last one begins at their end.
 spec fn part_start(size: Int, part: Int) -> Int {
