@@ -202,7 +202,7 @@ These hold for the public calls, for every input of every size, in both formats 
 - No call runs forever.
 - No call allocates or frees memory. That's checked for this project's own builds (see below).
 
-The pass that counts two values at a time (counting.stet) is proved to give a plain loop's counts.
+The pass that counts two values at a time (passes/counting.stet) is proved to give a plain loop's counts.
 Ranking and picking can't change the values, since the compiler only lets them read those.
 
 The claims are on the calls in halfsort.stet, and proved.stet has the laws that follow from them.

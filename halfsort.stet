@@ -6,17 +6,17 @@
 
 pub module
 
+import ./order/keys
+import ./order/rank_types
+import ./order/stable { is_moved }
+import ./passes/tables
+import ./picking/pick_first_few
+import ./picking/pick_percentiles { is_number_at, place_for }
+import ./sorting/general
+import ./sorting/long_rank
 import ./sorting/long_sort
 import ./sorting/long_sort_with_indexes
-import ./picking/pick_percentiles { is_number_at, place_for }
-import ./keys
-import ./picking/pick_first_few
-import ./sorting/general
-import ./rank_types
-import ./sorting/long_rank
 import ./sorting/short
-import ./stable { is_moved }
-import ./tables
 import ./turning/turning
 
 // The types that can be sorted, which are F16 and BF16. No other type can be made one.

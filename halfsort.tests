@@ -2,9 +2,8 @@ import half { BF16, F16 }
 import random
 import sim
 import tasks
-import ./closed { BuiltIn }
-import ./mixes { Mix, draw_bits }
-import ./model { Decoded }
+import ./testing/mixes { Mix, draw_bits, zeros }
+import ./testing/model { Decoded }
 
 fn expect_keys_in_order<T: Decoded>(order: Order) {
   values = model.sorted(model.every_value<T>(), order)
@@ -153,8 +152,6 @@ test "values that tie get consecutive ranks, in their input order" {
   expect ranks == [1, 4, 3, 2, 0]
 }
 
-fn zeros(size: Size) -> List<F16> { List.filled(size, F16.from_bits(0)) }
-
 fn try_sort(size: Size, scratch_size: Size) {
   var values = zeros(size), scratch = zeros(scratch_size)
   sort(edit values, edit scratch)
@@ -191,55 +188,6 @@ test "too few or too many ranks panic, and so does a short scratch buffer" {
   (rank_count, scratch_size) = each((2, 3), (4, 4), (3, 2))
   sim.allow_panics(1)
   expect tasks.isolated(() => try_rank(3, rank_count, scratch_size)) fails tasks.StopReport { .. }
-}
-
-// Stands in for u32, with a limit that a test can reach. Like u32, it panics on a larger number.
-const max_small_rank = long_rank.min_size
-data SmallRank { number: Int } where 0 <= number <= max_small_rank
-
-SmallRank is BuiltIn
-
-SmallRank is Rank {
-  max_rank = max_small_rank
-  fn from_int(number: Int) -> SmallRank { SmallRank { number } }
-  fn as_int(self) -> Int { @number }
-}
-
-// The first value is the highest, and the rest tie.
-fn small_ranks(size: Size) -> List<Int> {
-  var values = zeros(size), ranks = List.filled(size, SmallRank { number: 0 }), scratch = copy ranks
-  values[0] = F16.from_f64(1.0)
-  rank(values, edit ranks, edit scratch)
-  ranks.map(place => place.number)
-}
-
-// With one more value than the highest rank, a count of them no longer fits, so the form changes.
-test "ranks can go up to their type's limit" {
-  size = max_small_rank + each(0, 1)
-  expect small_ranks(size) == List.filled_by(size, at => if at == 0 { size - 1 } else { at - 1 })
-}
-
-test "more values than their type has ranks for panic" {
-  sim.allow_panics(1)
-  expect tasks.isolated(() => small_ranks(max_small_rank + 2)) fails tasks.StopReport { .. }
-}
-
-// The last value is the highest, and the rest tie.
-fn small_positions(size: Size, wanted: Size) -> List<Int> {
-  var values = zeros(size), picked = zeros(wanted), scratch = zeros(wanted)
-  var positions = List.filled(wanted, SmallRank { number: 0 }), spare = copy positions
-  values[size - 1] = F16.from_f64(1.0)
-  _ = first_few(values, edit picked, edit positions, edit scratch, edit spare, :descending)
-  positions.map(at => at.number)
-}
-
-test "positions can go up to their type's limit" {
-  expect small_positions(max_small_rank + 1, 2) == [max_small_rank, 0]
-}
-
-test "more values than their type has positions for panic, even if none are wanted" {
-  sim.allow_panics(1)
-  expect tasks.isolated(() => small_positions(max_small_rank + 2, 0)) fails tasks.StopReport { .. }
 }
 
 test "a number can be rebuilt from its key" {

@@ -1,12 +1,12 @@
 // The package's laws, stated for both formats.
 
 import half { BF16, F16 }
-import ./picking/pick_percentiles
-import ./counting
 import ./halfsort { Half, Order, key }
-import ./keys
-import ./rank_types { Rank }
-import ./stable
+import ./order/keys
+import ./order/rank_types { Rank }
+import ./order/stable
+import ./passes/counting
+import ./picking/pick_percentiles
 import ./turning/turning
 
 const negative_zero_bits: u16 = 0x8000

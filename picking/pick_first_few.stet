@@ -4,12 +4,12 @@
 
 part proofs/pick_first_few
 
-import ../buckets { digits_of }
-import ../counting { Counts, are_counts_of }
-import ../keys { Half, Order, keys_of, nan_key }
-import ../rank_types { Rank }
-import ../stable { count_below, is_moved, places }
-import ../tables { read_ahead }
+import ../order/keys { Half, Order, keys_of, nan_key }
+import ../order/rank_types { Rank }
+import ../order/stable { count_below, is_moved, places }
+import ../passes/counting { Counts, are_counts_of }
+import ../passes/placing { digits_of }
+import ../passes/tables { read_ahead }
 
 // Values are counted this many at a time, so that the tables' 32-bit counts do for any array.
 pub const chunk_size = 1 << 18

@@ -3,8 +3,8 @@ import random
 import sim
 import tasks
 import ../halfsort { first_few }
-import ../mixes { Mix, draw_bits }
-import ../model { Decoded }
+import ../testing/mixes { Mix, draw_bits }
+import ../testing/model { Decoded }
 
 // What the call returns, and all of both output buffers, which start full of 7s.
 data Picks { count: Int, bits: List<u16>, positions: List<Int> }

@@ -4,10 +4,10 @@
 part proofs/pick_percentiles
 
 import cpu/simd512
-import ../keys { Half, Order, keys_in, keys_of, nan_key }
-import ../stable { count_below, places }
-import ../tables { read_ahead }
-import ../zeros
+import ../order/keys { Half, Order, keys_in, keys_of, nan_key }
+import ../order/stable { count_below, places }
+import ../passes/key_blocks
+import ../passes/tables { read_ahead }
 
 // The scratch space has one count for each key.
 pub const key_count = 1 << 16
@@ -243,7 +243,7 @@ inline fn count_if_common(
   end = size.round_up(row_size)
   for k in size..end { block.store_le16(2 * k, key) }
   proof only_copies_are_dropped(before, keys_in(block[..2 * end]), key)
-  kept = zeros.drop(edit block[..2 * end], key)
+  kept = key_blocks.drop(edit block[..2 * end], key)
   counts[key] += size - kept
   kept
 }

@@ -3,8 +3,8 @@ import random
 import sim
 import tasks
 import ../halfsort { percentile_scratch_size }
-import ../mixes { Mix, draw_bits }
-import ../model { Decoded }
+import ../testing/mixes { Mix, draw_bits }
+import ../testing/model { Decoded }
 
 // The answers start as 7s.
 fn expect_answers<T: Decoded>(

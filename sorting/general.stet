@@ -1,11 +1,11 @@
 // The general form of the sorts and the ranking, which goes by the low byte and then by the high
 // one. It works for any size, and is what the other forms are tested against.
 
-import ../buckets
-import ../counting { Counts, are_counts_of }
-import ../keys { Byte, Half, Order, digit, digits_of, keys_of }
-import ../rank_types { Rank }
-import ../stable { is_moved, places, places_are_stable_order }
+import ../order/keys { Byte, Half, Order, digit, digits_of, keys_of }
+import ../order/rank_types { Rank }
+import ../order/stable { is_moved, places, places_are_stable_order }
+import ../passes/counting { Counts, are_counts_of }
+import ../passes/placing
 
 pub simd fn sort<T: Half>(edit values: [T], edit scratch: [T], order: Order) {
   require scratch.size >= values.size
@@ -73,7 +73,7 @@ inline fn move<T: Half>(values: [T], edit out: [T], counts: Counts, byte: Byte, 
 
   proof places_are_stable_order(digits)
   spec var done = 0
-  buckets.distribute(
+  placing.distribute(
     values,
     counts,
     value => digit(value, byte, order),
@@ -82,7 +82,7 @@ inline fn move<T: Half>(values: [T], edit out: [T], counts: Counts, byte: Byte, 
       invariant every i in 0..done { identical(out[places(digits)[i]], values[i]) }
 
       prove from == done and to == places(digits)[from]
-      buckets.store(edit out, to, values[from])
+      placing.store(edit out, to, values[from])
       spec done += 1
     },
   )
@@ -108,7 +108,7 @@ inline fn move_with_indexes<T: Half, I: Plain>(
 
   proof places_are_stable_order(digits)
   spec var done = 0
-  buckets.distribute(
+  placing.distribute(
     values,
     counts,
     value => digit(value, byte, order),
@@ -118,8 +118,8 @@ inline fn move_with_indexes<T: Half, I: Plain>(
       invariant every i in 0..done { identical(out_indexes[places(digits)[i]], indexes[i]) }
 
       prove from == done and to == places(digits)[from]
-      buckets.store(edit out, to, values[from])
-      buckets.store(edit out_indexes, to, indexes[from])
+      placing.store(edit out, to, values[from])
+      placing.store(edit out_indexes, to, indexes[from])
       spec done += 1
     },
   )
@@ -138,7 +138,7 @@ inline fn move_bits<T: Half, R: Rank>(values: [T], edit out: [R], counts: Counts
 
   proof places_are_stable_order(digits)
   spec var done = 0
-  buckets.distribute(
+  placing.distribute(
     values,
     counts,
     value => digit(value, :low, order),
@@ -149,7 +149,7 @@ inline fn move_bits<T: Half, R: Rank>(values: [T], edit out: [R], counts: Counts
       }
 
       prove from == done and to == places(digits)[from]
-      buckets.store(edit out, to, R.from_int(values[from].bit_pattern()))
+      placing.store(edit out, to, R.from_int(values[from].bit_pattern()))
       spec done += 1
     },
   )
@@ -182,7 +182,7 @@ inline fn note_places<T: Half, R: Rank>(
   proof places_are_stable_order(digits)
   prove digits == stored.map(bits => Int(digit(stored_value<T, R>(bits), :high, order)))
   spec var done = 0
-  buckets.distribute(
+  placing.distribute(
     stored,
     counts,
     bits => digit(stored_value<T, R>(bits), :high, order),
@@ -217,7 +217,7 @@ inline fn fetch_notes<T: Half, R: Rank>(
 
   proof places_are_stable_order(digits)
   spec var done = 0
-  buckets.distribute(
+  placing.distribute(
     values,
     counts,
     value => digit(value, :low, order),
@@ -227,7 +227,7 @@ inline fn fetch_notes<T: Half, R: Rank>(
 
       prove from == done and to == places(digits)[from]
       ranks[from] = notes[to]
-      notes.prefetch(to + buckets.prefetch_distance)
+      notes.prefetch(to + placing.prefetch_distance)
       spec done += 1
     },
   )

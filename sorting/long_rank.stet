@@ -3,10 +3,10 @@
 
 part proofs/long_rank
 
-import ../keys { Half, Order, keys_of }
-import ../rank_types { Rank }
-import ../stable { count_below, place, places }
-import ../tables { read_ahead }
+import ../order/keys { Half, Order, keys_of }
+import ../order/rank_types { Rank }
+import ../order/stable { count_below, place, places }
+import ../passes/tables { read_ahead }
 
 // The array is worked through in this many parts side by side, each with its own table, so that in
 // a run of similar values one increment doesn't have to wait for the one before it.

@@ -1,6 +1,6 @@
 import half { BF16, F16 }
-import ../mixes { Mix, draw_bits }
-import ../model { Decoded }
+import ../testing/mixes { Mix, draw_bits }
+import ../testing/model { Decoded }
 
 // Only the scratch space has to be `min_size` long, so the tests' values can be much shorter.
 fn expect_ranks_like_model<T: Decoded, R: Rank>(values: [T], order: Order) {

@@ -4,13 +4,13 @@
 
 part proofs/long_sort
 
-import ../keys { Half, Order, keys_in, keys_of, nan_key }
+import ../order/keys { Half, Order, keys_in, keys_of, nan_key }
+import ../order/stable { count_below, is_moved, places }
+import ../passes/key_blocks
+import ../passes/tables { Table, max_size, read_ahead, sum_below }
 import ./pages
 import ./runs
-import ../stable { count_below, is_moved, places }
-import ../tables { Table, max_size, read_ahead, sum_below }
 import ./trays { Buckets }
-import ../zeros
 
 // Below this, values that are spread over every bucket are quicker to sort the general way.
 pub const min_size = 1 << 18
@@ -63,7 +63,7 @@ pub simd fn sort<T: Half>(edit values: [T], edit scratch: [T], order: Order) {
 
     var kept = size
     if size == block_size and zeros_here >= block_size / 8 {
-      kept = zeros.drop(edit block[..2 * size], zero_key)
+      kept = key_blocks.drop(edit block[..2 * size], zero_key)
     }
 
     proof block_is_accounted_for(

@@ -1,7 +1,7 @@
 import half { BF16, F16 }
 import random
-import ../mixes { Mix, draw_bits }
-import ../model { Decoded }
+import ../testing/mixes { Mix, draw_bits }
+import ../testing/model { Decoded }
 
 fn expect_sorts_like_model<T: Decoded>(input: [T], order: Order) {
   var values = copy input, scratch = List.filled(input.size + 40, T.of_bits(0x1234))

@@ -4,11 +4,11 @@
 
 part proofs/long_sort_with_indexes
 
-import ../keys { Half, Order, digits_of, keys_of }
+import ../order/keys { Half, Order, digits_of, keys_of }
+import ../order/stable { count_below, is_moved, is_moved_up_to, places, places_are_stable_order }
+import ../passes/tables { Table, max_size, read_ahead }
 import ./runs
 import ./short
-import ../stable { count_below, is_moved, is_moved_up_to, places, places_are_stable_order }
-import ../tables { Table, max_size, read_ahead }
 
 // Below this, setting up each bucket costs more than these passes save.
 pub const min_size = 1 << 14

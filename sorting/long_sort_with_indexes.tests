@@ -1,6 +1,6 @@
 import half { BF16, F16 }
-import ../mixes { Mix, draw_bits }
-import ../model { Decoded }
+import ../testing/mixes { Mix, draw_bits }
+import ../testing/model { Decoded }
 
 // These passes work for any size, so the tests can be much shorter than `min_size`.
 fn expect_sorts_like_model<T: Decoded>(input: [T], order: Order) {

@@ -5,8 +5,8 @@
 
 part proofs/pages
 
-import ../keys { Half }
-import ../tables { max_size, padded_size, total_of }
+import ../order/keys { Half }
+import ../passes/tables { max_size, padded_size, total_of }
 
 // Bytes are stored this many at a time.
 pub const tray_size = 64

@@ -2,9 +2,9 @@
 
 part proofs/runs
 
-import ../keys { Half }
-import ../stable { count_below, places }
-import ../tables { Table, read_ahead, sum_below }
+import ../order/keys { Half }
+import ../order/stable { count_below, places }
+import ../passes/tables { Table, read_ahead, sum_below }
 
 const row_size = 32
 

@@ -3,9 +3,9 @@
 
 part proofs/short
 
-import ../keys { Half, Order, keys_of }
-import ../rank_types { Rank }
-import ../stable {
+import ../order/keys { Half, Order, keys_of }
+import ../order/rank_types { Rank }
+import ../order/stable {
   count_below, is_moved, is_moved_up_to, next_place, places, places_are_stable_order,
 }
 

@@ -3,9 +3,9 @@
 
 part proofs/trays
 
-import ../keys { Half, keys_in }
+import ../order/keys { Half, keys_in }
+import ../passes/tables { Table, max_size, total_of }
 import ./pages { Pages, tray_size }
-import ../tables { Table, max_size, total_of }
 
 // Each bucket has two trays, which take turns, so that in a run of similar values one byte needn't
 // wait for the one before it.

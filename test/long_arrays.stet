@@ -4,11 +4,11 @@
 
 import half { BF16, F16 }
 import random
-import ../sorting/long_sort
-import ../sorting/long_sort_with_indexes
 import ../halfsort { Half, Order }
 import ../sorting/general
 import ../sorting/long_rank
+import ../sorting/long_sort
+import ../sorting/long_sort_with_indexes
 
 type Shape = any_bits | bell | half_zeros | drifting | constant | ramp
 

@@ -4,8 +4,8 @@
 part proofs/turning
 
 import masks
-import ../keys { Half, Order, key, keys_of, nan_key, other_order }
-import ../stable { count_below, is_moved, places }
+import ../order/keys { Half, Order, key, keys_of, nan_key, other_order }
+import ../order/stable { count_below, is_moved, places }
 
 pub spec fn are_rising(all_keys: [Int]) -> Bool {
   every i in 1..all_keys.size { all_keys[i - 1] <= all_keys[i] }

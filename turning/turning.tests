@@ -2,8 +2,8 @@ import half { BF16, F16 }
 import sim
 import tasks
 import ../halfsort { turn_round, turn_round_with_indexes }
-import ../mixes { Mix, draw_bits }
-import ../model { Decoded }
+import ../testing/mixes { Mix, draw_bits }
+import ../testing/model { Decoded }
 
 // `==` on 16-bit floats compares their bits, so these checks also see a changed NaN or zero.
 data Column<T: Decoded> { values: List<T>, indexes: List<Int> }

@@ -2,7 +2,7 @@
 // never uses keys.
 
 import half { BF16, F16 }
-import ./halfsort { Half, Order }
+import ../halfsort { Half, Order }
 
 pub trait Decoded: Half + Equal {
   of_bits(bits: u16) -> Self uses nothing

@@ -1,6 +1,6 @@
 // The counting pass, which finds the size of each bucket for both bytes of the key.
 
-import ./keys { Half, Order }
+import ../order/keys { Half, Order }
 
 // A number for each value of a byte.
 pub type Counts = [Int; 256]

@@ -1,6 +1,6 @@
 // Why packing eight keys at a time keeps just the others, in order.
 
-part of zeros
+part of key_blocks
 
 fn is_kept(lanes: u8, lane: Int) -> Bool {
   require 0 <= lane < 8

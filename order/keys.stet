@@ -1,7 +1,7 @@
 // Turns a 16-bit float into an unsigned key, so that comparing keys compares the numbers.
 
 import half { BF16, F16 }
-import ./closed { BuiltIn }
+import ./built_in { BuiltIn }
 
 // NaNs come last in both orders.
 pub type Order = ascending | descending

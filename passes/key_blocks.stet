@@ -1,10 +1,10 @@
 // Takes one key out of a block of them. Activations are often half zeros, which then needn't be
 // distributed and counted one by one.
 
-part proofs/zeros
+part proofs/key_blocks
 
 import masks
-import ./keys { keys_in }
+import ../order/keys { keys_in }
 
 type Byte = u8 where it < 16
 

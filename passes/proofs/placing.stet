@@ -1,6 +1,6 @@
 // Why `distribute` hands out the positions that a stable sort would.
 
-part of buckets
+part of placing
 
 // `next` has each bucket's first free position, once the items before `at` have been placed.
 pub spec fn is_ready_for(next: [Int], digits: [Int], at: Int) -> Bool {

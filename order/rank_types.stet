@@ -1,7 +1,7 @@
 // The integer types that ranks can be written as. u32 needs half the memory, and Int has room for
 // the ranks of an array of any size.
 
-import ./closed { BuiltIn }
+import ./built_in { BuiltIn }
 
 // Each of these has at least 16 bits, since ranking also keeps values' bit patterns in them.
 // The claims here are all that the proofs of generic code know of a rank.

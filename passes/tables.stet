@@ -2,8 +2,8 @@
 
 part proofs/tables
 
-import ./buckets { digits_of, is_ready_for }
-import ./stable { count_below, places }
+import ../order/stable { count_below, places }
+import ./placing { digits_of, is_ready_for }
 
 // The longest array whose positions fit in a Table.
 pub const max_size = 0xffff_ffff

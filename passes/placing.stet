@@ -1,9 +1,9 @@
 // One stable pass of a radix sort, by a byte-wide digit.
 
-part proofs/buckets
+part proofs/placing
 
+import ../order/stable { count_below, place }
 import ./counting { Counts, are_counts_of, block_size }
-import ./stable { count_below, place }
 
 // In items. That's one cache line of 16-bit floats.
 pub const prefetch_distance = 32

@@ -1,5 +1,6 @@
 // Generated bit patterns for the tests to sort.
 
+import half { F16 }
 import random
 
 // Both zeros, the smallest subnormals, and each format's infinities with their neighbors.
@@ -38,3 +39,5 @@ pub fn draw_bits(mix: Mix, size: Size, seed: Int) -> List<u16> {
     :one_value => fixed
   })
 }
+
+pub fn zeros(size: Size) -> List<F16> { List.filled(size, F16.from_bits(0)) }
