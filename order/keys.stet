@@ -118,9 +118,9 @@ pub proof fn steps_follow_keys<T: Half>(high: u8, low: u8, order: Order) {
 }
 
 // Which byte of the key a pass sorts by.
-pub type Byte = low | high
+pub type KeyByte = low | high
 
-pub inline fn digit<T: Half>(value: T, byte: Byte, order: Order) -> u8 {
+pub inline fn digit<T: Half>(value: T, byte: KeyByte, order: Order) -> u8 {
   match byte {
     :low => u8.wrap(key(value, order))
     :high => u8(key(value, order) >> 8)
@@ -131,7 +131,7 @@ pub spec fn keys_of<T: Half>(values: [T], order: Order) -> [Int] {
   values.map(value => Int(key(value, order)))
 }
 
-pub spec fn digits_of<T: Half>(values: [T], byte: Byte, order: Order) -> [Int] {
+pub spec fn digits_of<T: Half>(values: [T], byte: KeyByte, order: Order) -> [Int] {
   values.map(value => Int(digit(value, byte, order)))
 }
 

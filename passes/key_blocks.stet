@@ -6,13 +6,14 @@ part proofs/key_blocks
 import masks
 import ../order/keys { keys_in }
 
-type Byte = u8 where it < 16
+// Where a byte is, among those of eight keys.
+type ByteOffset = u8 where it < 16
 
 // For each set of lanes to keep out of eight, the bytes to pick so that those lanes come first.
-const picks: List<[Byte; 16]> = List.filled_by(256, picks_for)
+const picks: List<[ByteOffset; 16]> = List.filled_by(256, picks_for)
 
-fn picks_for(kept: Int) -> [Byte; 16] {
-  var bytes: [Byte; 16] = [0; 16], size = 0
+fn picks_for(kept: Int) -> [ByteOffset; 16] {
+  var bytes: [ByteOffset; 16] = [0; 16], size = 0
   for byte in 0..16 {
     if (kept >> (byte / 2)) & 1 == 1 {
       bytes[size] = u8(byte)

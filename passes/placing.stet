@@ -11,7 +11,7 @@ pub const prefetch_distance = 32
 // No array in Stet is longer than this, so sums of counts can't overflow.
 const max_array_size = 1 << 48
 
-// Calls `put(from, to)` for each item in turn, where `from` is its position now, and `to` is its
+// Calls `put(from, to)` for each item in order, where `from` is its position now, and `to` is its
 // position once the items are stably sorted by digit. `counts` has how many items have each digit.
 pub inline fn distribute<T: Plain>(
   items: [T],
@@ -19,25 +19,25 @@ pub inline fn distribute<T: Plain>(
   digit_of: fn(T) -> u8,
   put: fn(Int, Int),
 ) {
-  proved require are_counts_of(counts, digits_of(items, digit_of))
+  proved require are_counts_of(counts, digits_by(items, digit_of))
 
   var next = bucket_starts(counts), digits = [u8(0); block_size], at: Size = 0
-  proof starts_are_ready(counts, next, digits_of(items, digit_of))
+  proof starts_are_ready(counts, next, digits_by(items, digit_of))
   while at + block_size <= items.size {
-    invariant is_ready_for(next, digits_of(items, digit_of), at)
+    invariant is_ready_for(next, digits_by(items, digit_of), at)
 
     for k in 0..block_size { digits[k] = digit_of(items[at + k]) }
     for group in 0..block_size / 4 {
-      invariant is_ready_for(next, digits_of(items, digit_of), at + 4 * group)
+      invariant is_ready_for(next, digits_by(items, digit_of), at + 4 * group)
 
       k = 4 * group
-      proof four_steps(next, digits_of(items, digit_of), at + k)
+      proof four_steps(next, digits_by(items, digit_of), at + k)
       (a, b, c, d) = take_four(edit next, digits[k], digits[k + 1], digits[k + 2], digits[k + 3])
-      prove every i in k..k + 4 { digits[i] == digits_of(items, digit_of)[at + i] }
-      prove a == place(digits_of(items, digit_of), at + k)
-        and b == place(digits_of(items, digit_of), at + k + 1)
-        and c == place(digits_of(items, digit_of), at + k + 2)
-        and d == place(digits_of(items, digit_of), at + k + 3)
+      prove every i in k..k + 4 { digits[i] == digits_by(items, digit_of)[at + i] }
+      prove a == place(digits_by(items, digit_of), at + k)
+        and b == place(digits_by(items, digit_of), at + k + 1)
+        and c == place(digits_by(items, digit_of), at + k + 2)
+        and d == place(digits_by(items, digit_of), at + k + 3)
       put(at + k, a)
       put(at + k + 1, b)
       put(at + k + 2, c)
@@ -48,10 +48,10 @@ pub inline fn distribute<T: Plain>(
   }
 
   for from in at..items.size {
-    invariant is_ready_for(next, digits_of(items, digit_of), from)
+    invariant is_ready_for(next, digits_by(items, digit_of), from)
 
     digit = digit_of(items[from])
-    proof one_step(next, digits_of(items, digit_of), from)
+    proof one_step(next, digits_by(items, digit_of), from)
     put(from, next[digit])
     next[digit] += 1
   }
@@ -103,6 +103,6 @@ fn bucket_starts(counts: Counts) -> Counts {
   starts
 }
 
-pub spec fn digits_of<T: Exact>(items: [T], digit_of: fn(T) -> u8) -> [Int] {
+pub spec fn digits_by<T: Exact>(items: [T], digit_of: fn(T) -> u8) -> [Int] {
   items.map(item => Int(digit_of(item)))
 }

@@ -3,7 +3,7 @@
 part proofs/tables
 
 import ../order/stable { count_below, places }
-import ./placing { digits_of, is_ready_for }
+import ./placing { digits_by, is_ready_for }
 
 // The longest array whose positions fit in a Table.
 pub const max_size = 0xffff_ffff
@@ -11,7 +11,7 @@ pub const max_size = 0xffff_ffff
 // A count or a position for each digit.
 pub type Table = [u32; 256]
 
-// The size of each of several tables that take turns. The spare cache line keeps them from
+// The size of each of several tables that share a count. The spare cache line keeps them from
 // competing for the same places in the cache.
 pub const padded_size = 256 + 16
 
@@ -26,7 +26,7 @@ pub spec fn sum_below(counts: Table, digit: Int) -> Int {
   counts[..digit].sum()
 }
 
-// A digit's count, over all of the tables that take turns.
+// A digit's count, over all of the tables that share it.
 pub spec fn total_of<n>(tables: [[u32; padded_size]; n], digit: Int) -> Int {
   require 0 <= digit < 256
 
@@ -42,10 +42,10 @@ const block_size = 1024
 // Spare items before a block's digits, so that the first of them can be compared with earlier ones.
 const margin = 64
 
-// Returns how many items have each digit. It takes turns among `n` tables, so that in a run of
+// Returns how many items have each digit. It cycles through `n` tables, so that in a run of
 // similar values one increment doesn't have to wait for the one before it.
 pub inline fn count<T: Plain, n>(items: [T], digit_of: fn(T) -> u8) -> Table {
-  spec all_digits = digits_of(items, digit_of)
+  spec all_digits = digits_by(items, digit_of)
 
   require items.size <= max_size, n > 0
   claim are_counts_of(result, all_digits)
@@ -90,16 +90,21 @@ pub inline fn count<T: Plain, n>(items: [T], digit_of: fn(T) -> u8) -> Table {
   total(tables)
 }
 
-// Adds to a digit's count, in the table whose turn it is.
-pub inline fn add<n>(edit tables: [[u32; padded_size]; n], turn: Int, digit: u8, amount: u32) {
-  proved require 0 <= turn < n and total_of(tables, digit) + amount <= max_size
+// Adds to a digit's count, in one of the tables.
+pub inline fn add<n>(
+  edit tables: [[u32; padded_size]; n],
+  table_number: Int,
+  digit: u8,
+  amount: u32,
+) {
+  proved require 0 <= table_number < n and total_of(tables, digit) + amount <= max_size
   claim every d in 0..256 {
     total_of(tables, d) == total_of(old tables, d) + if d == digit { amount } else { 0 }
   }
 
   claim never panics
 
-  tables[turn][digit] += amount
+  tables[table_number][digit] += amount
 }
 
 // In slowly changing data, a whole block often has one digit, apart from the NaNs' 0xff. If this
@@ -136,10 +141,10 @@ pub inline fn total<n>(tables: [[u32; padded_size]; n]) -> Table {
       counts[d] == if d < digit { total_of(tables, d) } else { 0 }
     }
 
-    for turn in 0..n {
-      invariant counts[digit] == tables[..turn].sum(table => Int(table[digit]))
+    for table_number in 0..n {
+      invariant counts[digit] == tables[..table_number].sum(table => Int(table[digit]))
 
-      counts[digit] += tables[turn][digit]
+      counts[digit] += tables[table_number][digit]
     }
   }
 
@@ -162,17 +167,17 @@ inline fn starts_of(counts: Table) -> Table {
   starts
 }
 
-// Calls `put(from, to, is_first)` for each item in turn, where `from` is its position now, and `to`
-// is its position once the items are stably sorted by digit. `counts` has how many items have each
-// digit. `is_first` marks the first of every eight, for a prefetch, and is a constant once this is
-// unrolled.
+// Calls `put(from, to, is_first)` for each item in order, where `from` is its position now, and
+// `to` is its position once the items are stably sorted by digit. `counts` has how many items have
+// each digit. `is_first` marks the first of every eight, for a prefetch, and is a constant once
+// this is unrolled.
 pub inline fn distribute<T: Plain>(
   items: [T],
   counts: Table,
   digit_of: fn(T) -> u8,
   put: fn(Int, Int, Bool),
 ) {
-  spec all_digits = digits_of(items, digit_of)
+  spec all_digits = digits_by(items, digit_of)
 
   require items.size <= max_size
   proved require are_counts_of(counts, all_digits)

@@ -8,7 +8,7 @@ import ../order/keys { Half, Order, keys_of, nan_key }
 import ../order/rank_types { Rank }
 import ../order/stable { count_below, is_moved, places }
 import ../passes/counting { Counts, are_counts_of }
-import ../passes/placing { digits_of }
+import ../passes/placing { digits_by }
 import ../passes/tables { read_ahead }
 
 // Values are counted this many at a time, so that the tables' 32-bit counts do for any array.
@@ -137,7 +137,7 @@ simd fn find_cut<T: Half>(values: [T], wanted: Size, order: Order) -> Cut {
 inline fn digit_from(first_key: u16, key: u16) -> u8 { u8(min(key -% first_key, 0xff)) }
 
 inline fn count_digits<T: Plain>(items: [T], digit_of: fn(T) -> u8) -> Counts {
-  spec digits = digits_of(items, digit_of)
+  spec digits = digits_by(items, digit_of)
 
   claim are_counts_of(result, digits)
 
@@ -148,7 +148,7 @@ inline fn count_digits<T: Plain>(items: [T], digit_of: fn(T) -> u8) -> Counts {
     at = index * chunk_size
     end = min(at + chunk_size, items.size)
     in_chunk = tables.count<T, 8>(items[at..end], digit_of)
-    prove digits[..end] == digits[..at] + digits_of(items[at..end], digit_of)
+    prove digits[..end] == digits[..at] + digits_by(items[at..end], digit_of)
     for digit in 0..256 {
       invariant every d in 0..256 {
         counts[d] == digits[..if d < digit { end } else { at }].count_of(d)

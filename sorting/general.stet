@@ -1,7 +1,7 @@
 // The general form of the sorts and the ranking, which goes by the low byte and then by the high
 // one. It works for any size, and is what the other forms are tested against.
 
-import ../order/keys { Byte, Half, Order, digit, digits_of, keys_of }
+import ../order/keys { KeyByte, Half, Order, digit, digits_of, keys_of }
 import ../order/rank_types { Rank }
 import ../order/stable { is_moved, places, places_are_stable_order }
 import ../passes/counting { Counts, are_counts_of }
@@ -64,7 +64,7 @@ pub simd fn rank<T: Half, R: Rank>(values: [T], edit ranks: [R], edit scratch: [
 }
 
 // Copies the values to `out`, in stable order of one byte of their keys.
-inline fn move<T: Half>(values: [T], edit out: [T], counts: Counts, byte: Byte, order: Order) {
+inline fn move<T: Half>(values: [T], edit out: [T], counts: Counts, byte: KeyByte, order: Order) {
   spec digits = digits_of(values, byte, order)
 
   require out.size == values.size
@@ -97,7 +97,7 @@ inline fn move_with_indexes<T: Half, I: Plain>(
   edit out: [T],
   edit out_indexes: [I],
   counts: Counts,
-  byte: Byte,
+  byte: KeyByte,
   order: Order,
 ) {
   spec digits = digits_of(values, byte, order)

@@ -8,9 +8,9 @@ import ../order/keys { Half, Order, keys_in, keys_of, nan_key }
 import ../order/stable { count_below, is_moved, places }
 import ../passes/key_blocks
 import ../passes/tables { Table, max_size, read_ahead, sum_below }
+import ./buckets { Buckets }
 import ./pages
 import ./runs
-import ./trays { Buckets }
 
 // Below this, values that are spread over every bucket are quicker to sort the general way.
 pub const min_size = 1 << 18

@@ -30,15 +30,15 @@ pub simd fn sort<T: Half>(edit values: [T], order: Order) {
   size = values.size
   proof places_are_stable_order(all_keys)
   spec var done = 0
-  place_each(digits_of(values, order), size, (turn, from, to) => {
-    invariant is_moved_by_turn(old values, values, all_keys, done)
+  place_each(slots_of(values, order), size, (visit, from, to) => {
+    invariant is_moved_before_visit(old values, values, all_keys, done)
 
-    prove turn == done and is_turn(all_keys, turn, from, to)
+    prove visit == done and is_right_visit(all_keys, visit, from, to)
     if to < size { values[to] = input[from] }
     spec done += 1
   })
 
-  proof every_item_has_a_turn(all_keys)
+  proof every_item_is_visited(all_keys)
 }
 
 pub simd fn sort_with_indexes<T: Half, I: Plain>(
@@ -63,11 +63,11 @@ pub simd fn sort_with_indexes<T: Half, I: Plain>(
   input_indexes.copy_from(indexes)
   proof places_are_stable_order(all_keys)
   spec var done = 0
-  place_each(digits_of(values, order), size, (turn, from, to) => {
-    invariant is_moved_by_turn(old values, values, all_keys, done)
-    invariant is_moved_by_turn(old indexes, indexes, all_keys, done)
+  place_each(slots_of(values, order), size, (visit, from, to) => {
+    invariant is_moved_before_visit(old values, values, all_keys, done)
+    invariant is_moved_before_visit(old indexes, indexes, all_keys, done)
 
-    prove turn == done and is_turn(all_keys, turn, from, to)
+    prove visit == done and is_right_visit(all_keys, visit, from, to)
     if to < size {
       values[to] = input[from]
       indexes[to] = input_indexes[from]
@@ -76,7 +76,7 @@ pub simd fn sort_with_indexes<T: Half, I: Plain>(
     spec done += 1
   })
 
-  proof every_item_has_a_turn(all_keys)
+  proof every_item_is_visited(all_keys)
 }
 
 pub simd fn rank<T: Half, R: Rank>(values: [T], edit ranks: [R], order: Order) {
@@ -87,17 +87,17 @@ pub simd fn rank<T: Half, R: Rank>(values: [T], edit ranks: [R], order: Order) {
   claim never panics
 
   spec var done = 0
-  place_each(digits_of(values, order), values.size, (turn, from, to) => {
+  place_each(slots_of(values, order), values.size, (visit, from, to) => {
     invariant every i in 0..values.size {
-      if turns(all_keys)[i] < done { ranks[i].as_int() == places(all_keys)[i] }
+      if visits(all_keys)[i] < done { ranks[i].as_int() == places(all_keys)[i] }
     }
 
-    prove turn == done and is_turn(all_keys, turn, from, to)
+    prove visit == done and is_right_visit(all_keys, visit, from, to)
     if to < values.size { ranks[from] = R.from_int(to) }
     spec done += 1
   })
 
-  proof every_item_has_a_turn(all_keys)
+  proof every_item_is_visited(all_keys)
 }
 
 // The second pass for a small bucket of a long array, whose keys all have the same high byte.
@@ -115,20 +115,20 @@ pub simd fn move_by_low_byte<T: Half, I: Plain>(
   claim is_moved(values, out, places(lows)) and is_moved(indexes, out_indexes, places(lows))
   claim never panics
 
-  digits = digits_of(values, order)
+  slots = slots_of(values, order)
   spec padded = padded_lows(keys_of(values, order))
   proof places_are_stable_order(lows)
   proof stable.padding_stays_last(lows, padded, 0xff)
   spec var done = 0
   distribute<1>(
     values.size.ceil_div(group_size),
-    digits.low_bytes(),
-    at => digits.lows[at],
-    (_turn, from, to) => {
+    slots.low_bytes(),
+    at => slots.lows[at],
+    (_visit, from, to) => {
       invariant is_moved_up_to(values, out, places(lows), min(done, values.size))
       invariant is_moved_up_to(indexes, out_indexes, places(lows), min(done, values.size))
 
-      prove _turn == done and from == _turn and to == places(padded)[from]
+      prove _visit == done and from == _visit and to == places(padded)[from]
       if from < values.size {
         out[to] = values[from]
         out_indexes[to] = indexes[from]
@@ -140,20 +140,20 @@ pub simd fn move_by_low_byte<T: Half, I: Plain>(
 }
 
 // The bytes of each key, as slots in a Table. The low byte of each of `highs` is its position.
-type Digits {
+type Slots {
   lows: [u8; max_size + group_size],
   highs: [u16; max_size + group_size],
   all_keys: ProofOnly<List<Int>>,
 }
 
-inline fn digits_of<T: Half>(values: [T], order: Order) -> Digits {
+inline fn slots_of<T: Half>(values: [T], order: Order) -> Slots {
   spec all_keys = keys_of(values, order)
 
   require values.size <= max_size
   claim result.all_keys == all_keys and result.are_set(all_keys, values.size + group_size)
   claim never panics
 
-  var digits = Digits {
+  var slots = Slots {
     lows: [0; max_size + group_size],
     highs: [0; max_size + group_size],
     all_keys: proof_only(all_keys),
@@ -162,31 +162,31 @@ inline fn digits_of<T: Half>(values: [T], order: Order) -> Digits {
   size = values.size
   if size < lane_count {
     for at, value in values {
-      invariant digits.are_set(all_keys, at)
+      invariant slots.are_set(all_keys, at)
 
-      digits.set(at, keys.key(value, order))
+      slots.set(at, keys.key(value, order))
     }
   } else {
     for row in 0..size.ceil_div(lane_count) {
-      invariant digits.are_set(all_keys, min(row * lane_count, size))
+      invariant slots.are_set(all_keys, min(row * lane_count, size))
 
       // The last row overlaps the one before it.
       at = min(row * lane_count, size - lane_count)
       for k in 0..lane_count {
-        invariant digits.are_set(all_keys, at + k)
+        invariant slots.are_set(all_keys, at + k)
 
-        digits.set(at + k, keys.key(values[at + k], order))
+        slots.set(at + k, keys.key(values[at + k], order))
       }
     }
   }
 
   // The padding has the highest key and comes last, so it stays last.
-  for k in 0..group_size { digits.lows[size + k] = 0xff }
-  for k in 0..group_size { digits.highs[size + k] = 0xff00 }
-  digits
+  for k in 0..group_size { slots.lows[size + k] = 0xff }
+  for k in 0..group_size { slots.highs[size + k] = 0xff00 }
+  slots
 }
 
-inline fn Digits.set(edit self, at: Int, key: u16) {
+inline fn Slots.set(edit self, at: Int, key: u16) {
   require 0 <= at < max_size
   claim every i in 0..max_size {
     if i == at {
@@ -207,36 +207,37 @@ inline fn Digits.set(edit self, at: Int, key: u16) {
   @highs[at] = (slots & 0xff00) | u16(at)
 }
 
-// Calls `put(turn, from, to)` for each item, where `turn` counts the calls, and `to` is the item's
-// position once it's sorted. It does so for the padding too, and then `to` is `size` or more.
-inline fn place_each(digits: Digits, size: Size, put: fn(Int, Int, Int)) {
-  spec all_keys = digits.all_keys
+// Calls `put(visit, from, to)` for each item, where `visit` counts the calls, and `to` is the
+// item's position once it's sorted. It does so for the padding too, and then `to` is `size` or
+// more.
+inline fn place_each(slots: Slots, size: Size, put: fn(Int, Int, Int)) {
+  spec all_keys = slots.all_keys
 
   require size <= max_size
-  proved require size == all_keys.size and digits.are_set(all_keys, size + group_size)
+  proved require size == all_keys.size and slots.are_set(all_keys, size + group_size)
 
   groups = size.ceil_div(group_size)
   var halfway = [u8(0); 2 * max_size]
-  first_pass(digits, groups, edit halfway)
+  first_pass(slots, groups, edit halfway)
 
   // Real data crowds into a few high bytes.
   distribute<4>(
     groups,
     high_bytes(halfway, size),
     at => halfway[2 * at + 1],
-    (turn, at, to) => {
-      proof second_pass_turn(halfway, all_keys, turn, at, to)
-      put(turn, halfway[2 * at], to)
+    (visit, at, to) => {
+      proof second_pass_visit(halfway, all_keys, visit, at, to)
+      put(visit, halfway[2 * at], to)
     },
   )
 }
 
-inline fn first_pass(digits: Digits, groups: GroupCount, edit halfway: [u8; 2 * max_size]) {
-  spec all_keys = digits.all_keys
+inline fn first_pass(slots: Slots, groups: GroupCount, edit halfway: [u8; 2 * max_size]) {
+  spec all_keys = slots.all_keys
   spec lows = padded_lows(all_keys)
 
   proved require group_size * groups == padded_size(all_keys.size)
-    and digits.are_set(all_keys, all_keys.size + group_size)
+    and slots.are_set(all_keys, all_keys.size + group_size)
   claim is_halfway(halfway, all_keys)
   claim never panics
 
@@ -244,22 +245,22 @@ inline fn first_pass(digits: Digits, groups: GroupCount, edit halfway: [u8; 2 * 
   spec var done = 0
   distribute<1>(
     groups,
-    digits.low_bytes(),
-    at => digits.lows[at],
+    slots.low_bytes(),
+    at => slots.lows[at],
     (_, at, to) => {
       invariant every i in 0..done {
-        halfway[2 * places(lows)[i]] == digits.highs[i] % 256
-          and halfway[2 * places(lows)[i] + 1] == digits.highs[i] / 256
+        halfway[2 * places(lows)[i]] == slots.highs[i] % 256
+          and halfway[2 * places(lows)[i] + 1] == slots.highs[i] / 256
       }
 
       prove at == done and to == places(lows)[at]
-      halfway.store_le16(2 * to, digits.highs[at])
+      halfway.store_le16(2 * to, slots.highs[at])
       spec done += 1
     },
   )
 }
 
-// One stable pass, which calls `put(turn, from, to)` for each item. It works through several parts
+// One stable pass, which calls `put(visit, from, to)` for each item. It works through several parts
 // of the array side by side, each with its own table, so equal digits needn't wait for each other.
 inline fn distribute<parts>(
   groups: GroupCount,
@@ -275,19 +276,19 @@ inline fn distribute<parts>(
   counts_to_starts(edit tables, digits)
   for group in 0..groups {
     for k in 0..group_size {
-      (turn, from) = (group * group_size + k, item_in<parts>(groups, group, k))
+      (visit, from) = (group * group_size + k, item_in<parts>(groups, group, k))
       slot = slot_at(from)
-      proof place_from_tables(tables, earlier, digits, turn, slot)
-      to = tables[k % parts][slot] +% earlier[turn]
+      proof place_from_tables(tables, earlier, digits, visit, slot)
+      to = tables[k % parts][slot] +% earlier[visit]
 
       // Every place is below 256, so the wrapping has lost nothing.
       prove to == places(digits)[from]
-      put(turn, from, to)
+      put(visit, from, to)
     }
   }
 }
 
-// The position of a group's k-th item. The parts take turns within a group.
+// The position of a group's k-th item. A group cycles through the parts.
 inline fn item_in<parts>(groups: GroupCount, group: Int, k: Int) -> Int {
   proved require (parts == 1 or parts == 4) and 0 <= group < groups and 0 <= k < group_size
   claim result == item_at(group_size * groups, parts, group_size * group + k)
@@ -313,13 +314,13 @@ inline fn count<parts>(
   }
 
   claim are_counted(tables, digits, digits.size)
-  claim every turn in 0..digits.size { earlier[turn] == earlier_at(digits, parts, turn) }
+  claim every visit in 0..digits.size { earlier[visit] == earlier_at(digits, parts, visit) }
 
   proof nothing_is_counted(tables, digits)
   for group in 0..groups {
     invariant are_counted(tables, digits, group * group_size)
-    invariant every turn in 0..group * group_size {
-      earlier[turn] == earlier_at(digits, parts, turn)
+    invariant every visit in 0..group * group_size {
+      earlier[visit] == earlier_at(digits, parts, visit)
     }
 
     var notes: u64 = 0

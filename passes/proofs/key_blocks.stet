@@ -17,7 +17,7 @@ fn kept_before(lanes: u8, lane: Int) -> Int {
 // The build works this out, so no proof has to follow how the table was made.
 const are_picks_right: Bool = check_picks(picks)
 
-fn check_picks(table: [[Byte; 16]]) -> Bool {
+fn check_picks(table: [[ByteOffset; 16]]) -> Bool {
   table.size == 256 and every lanes in 0..256 {
     every lane in 0..8 {
       not is_kept(u8(lanes), lane)

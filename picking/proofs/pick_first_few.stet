@@ -10,7 +10,7 @@ spec fn is_cut(all_keys: [Int], cut: Cut, count: Int) -> Bool {
 
 proof fn highs_add_up<T: Half>(values: [T], counts: Counts, order: Order) {
   spec all_keys = keys_of(values, order)
-  spec digits = digits_of(values, value => keys.digit(value, :high, order))
+  spec digits = digits_by(values, value => keys.digit(value, :high, order))
 
   require are_counts_of(counts, digits)
 
@@ -24,7 +24,7 @@ proof fn highs_add_up<T: Half>(values: [T], counts: Counts, order: Order) {
 
 proof fn lows_add_up<T: Half>(values: [T], counts: Counts, high: u8, order: Order) {
   spec all_keys = keys_of(values, order)
-  spec digits = digits_of(values, value => digit_from(u16(high) << 8, keys.key(value, order)))
+  spec digits = digits_by(values, value => digit_from(u16(high) << 8, keys.key(value, order)))
 
   require are_counts_of(counts, digits)
 

@@ -26,8 +26,8 @@ spec fn padded_lows(all_keys: [Int]) -> [Int] {
   padded_keys(all_keys).map(key => key % 256)
 }
 
-// The first `count` digits are those of the keys, and then of the padding.
-spec fn Digits.are_set(self, all_keys: [Int], count: Int) -> Bool {
+// The first `count` slots are those of the keys, and then of the padding.
+spec fn Slots.are_set(self, all_keys: [Int], count: Int) -> Bool {
   count <= max_size + group_size
     and all_keys.all(key => 0 <= key <= 0xffff)
     and every at in 0..count {
@@ -62,7 +62,7 @@ spec fn highs_in(halfway: [u8; 2 * max_size], size: Int) -> [Int] {
 }
 
 // These two hand a pass the digits that it sorts by.
-inline fn Digits.low_bytes(self) -> ProofOnly<List<Int>> { proof_only(padded_lows(@all_keys)) }
+inline fn Slots.low_bytes(self) -> ProofOnly<List<Int>> { proof_only(padded_lows(@all_keys)) }
 
 inline fn high_bytes(halfway: [u8; 2 * max_size], size: Size) -> ProofOnly<List<Int>> {
   require size <= max_size
@@ -71,37 +71,42 @@ inline fn high_bytes(halfway: [u8; 2 * max_size], size: Size) -> ProofOnly<List<
 }
 
 // For each item, how many calls of `put` come before its own.
-spec fn turns(all_keys: [Int]) -> [Int] {
+spec fn visits(all_keys: [Int]) -> [Int] {
   opaque
 
   claim result.size == all_keys.size
 
-  places(padded_lows(all_keys))[..all_keys.size].map(at => turn_of(padded_size(all_keys.size), at))
+  places(padded_lows(all_keys))[..all_keys.size].map(at => visit_to(padded_size(all_keys.size), at))
 }
 
-// The turn in which the second pass reaches a position. It undoes `item_at`.
-spec fn turn_of(size: Int, at: Int) -> Int {
+// The visit on which the second pass reaches a position. It undoes `item_at`.
+spec fn visit_to(size: Int, at: Int) -> Int {
   part = Int(at >= size / 4) + Int(at >= 2 * (size / 4)) + Int(at >= 3 * (size / 4))
   4 * (at - part_start(size, 4, part)) + part
 }
 
-// This turn moves the item that it should, to where it should go.
-spec fn is_turn(all_keys: [Int], turn: Int, from: Int, to: Int) -> Bool {
+// This visit moves the item that it should, to where it should go.
+spec fn is_right_visit(all_keys: [Int], visit: Int, from: Int, to: Int) -> Bool {
   (to >= all_keys.size or (0 <= from < all_keys.size and 0 <= to and to == places(all_keys)[from]))
     and every i in 0..all_keys.size {
-      if turns(all_keys)[i] == turn { i == from and to < all_keys.size }
+      if visits(all_keys)[i] == visit { i == from and to < all_keys.size }
     }
 }
 
-spec fn is_moved_by_turn<T: Exact>(before: [T], after: [T], all_keys: [Int], turn: Int) -> Bool {
+spec fn is_moved_before_visit<T: Exact>(
+  before: [T],
+  after: [T],
+  all_keys: [Int],
+  visit: Int,
+) -> Bool {
   before.size == all_keys.size and after.size == all_keys.size and every i in 0..all_keys.size {
     to = places(all_keys)[i]
-    if turns(all_keys)[i] < turn { 0 <= to < after.size and identical(after[to], before[i]) }
+    if visits(all_keys)[i] < visit { 0 <= to < after.size and identical(after[to], before[i]) }
   }
 }
 
-proof fn every_item_has_a_turn(all_keys: [Int]) {
-  claim every i in 0..all_keys.size { 0 <= turns(all_keys)[i] < padded_size(all_keys.size) }
+proof fn every_item_is_visited(all_keys: [Int]) {
+  claim every i in 0..all_keys.size { 0 <= visits(all_keys)[i] < padded_size(all_keys.size) }
 
   places_are_stable_order(padded_lows(all_keys))
 }
@@ -122,20 +127,20 @@ proof fn two_passes_sort(halfway: [u8; 2 * max_size], all_keys: [Int]) {
   stable.padding_stays_last(all_keys, padded, 0xffff)
 }
 
-proof fn second_pass_turn(
+proof fn second_pass_visit(
   halfway: [u8; 2 * max_size],
   all_keys: [Int],
-  turn: Int,
+  visit: Int,
   at: Int,
   to: Int,
 ) {
   spec size = padded_size(all_keys.size)
 
   require is_halfway(halfway, all_keys), all_keys.size <= max_size
-  require 0 <= turn < size, at == item_at(size, 4, turn), 0 <= at < size
+  require 0 <= visit < size, at == item_at(size, 4, visit), 0 <= at < size
   require to == places(highs_in(halfway, all_keys.size))[at]
 
-  claim is_turn(all_keys, turn, halfway[2 * at], to)
+  claim is_right_visit(all_keys, visit, halfway[2 * at], to)
 
   lows = padded_lows(all_keys)
   two_passes_sort(halfway, all_keys)
@@ -165,14 +170,14 @@ spec fn part_start(size: Int, parts: Int, part: Int) -> Int {
   }
 }
 
-// The position that a pass reaches in this turn.
-spec fn item_at(size: Int, parts: Int, turn: Int) -> Int {
-  if parts == 1 { turn } else { part_start(size, 4, turn % 4) + turn / 4 }
+// The position that a pass reaches on this visit.
+spec fn item_at(size: Int, parts: Int, visit: Int) -> Int {
+  if parts == 1 { visit } else { part_start(size, 4, visit % 4) + visit / 4 }
 }
 
-// How far a part has got, after this many turns.
-spec fn reached(size: Int, parts: Int, part: Int, turn: Int) -> Int {
-  if parts == 1 { turn } else { part_start(size, 4, part) + (turn + 3 - part) / 4 }
+// How far a part has got, after this many visits.
+spec fn reached(size: Int, parts: Int, part: Int, visit: Int) -> Int {
+  if parts == 1 { visit } else { part_start(size, 4, part) + (visit + 3 - part) / 4 }
 }
 
 // How many of the items from `start` up to `end` have this digit, modulo 256.
@@ -180,23 +185,23 @@ spec fn count_between(digits: [Int], digit: Int, start: Int, end: Int) -> Int {
   wrapped(next_place(digits, digit, end) - next_place(digits, digit, start))
 }
 
-spec fn are_counted<parts>(tables: [Table; parts], digits: [Int], turn: Int) -> Bool {
+spec fn are_counted<parts>(tables: [Table; parts], digits: [Int], visit: Int) -> Bool {
   opaque
 
   every part in 0..parts {
-    (start, end) = (part_start(digits.size, parts, part), reached(digits.size, parts, part, turn))
+    (start, end) = (part_start(digits.size, parts, part), reached(digits.size, parts, part, visit))
     every slot in 0..256 {
       tables[part][slot] == count_between(digits, digit_in(slot), start, end)
     }
   }
 }
 
-// How many earlier items of its part have the same digit as this turn's.
-spec fn earlier_at(digits: [Int], parts: Int, turn: Int) -> Int {
+// How many earlier items of its part have the same digit as this visit's.
+spec fn earlier_at(digits: [Int], parts: Int, visit: Int) -> Int {
   opaque
 
-  at = item_at(digits.size, parts, turn)
-  start = if parts == 1 { 0 } else { part_start(digits.size, 4, turn % 4) }
+  at = item_at(digits.size, parts, visit)
+  start = if parts == 1 { 0 } else { part_start(digits.size, 4, visit % 4) }
   count_between(digits, digits.get(at) else 0, start, at)
 }
 
@@ -213,27 +218,27 @@ proof fn one_is_counted<parts>(
   before: [Table; parts],
   tables: [Table; parts],
   digits: [Int],
-  turn: Int,
+  visit: Int,
   slot: u8,
 ) {
-  spec (part, at) = (turn % parts, item_at(digits.size, parts, turn))
+  spec (part, at) = (visit % parts, item_at(digits.size, parts, visit))
 
-  require parts == 1 or parts == 4, digits.size % group_size == 0, 0 <= turn < digits.size
-  require 0 <= at < digits.size, digits[at] == digit_in(slot), are_counted(before, digits, turn)
+  require parts == 1 or parts == 4, digits.size % group_size == 0, 0 <= visit < digits.size
+  require 0 <= at < digits.size, digits[at] == digit_in(slot), are_counted(before, digits, visit)
   require every p in 0..parts {
     every s in 0..256 {
       tables[p][s] == if p == part and s == slot { (before[p][s] + 1) % 256 } else { before[p][s] }
     }
   }
 
-  claim are_counted(tables, digits, turn + 1)
-  claim before[part][slot] == earlier_at(digits, parts, turn)
+  claim are_counted(tables, digits, visit + 1)
+  claim before[part][slot] == earlier_at(digits, parts, visit)
 
   stable.next_place_steps(digits, at)
-  prove reached(digits.size, parts, part, turn) == at
+  prove reached(digits.size, parts, part, visit) == at
   prove every p in 0..parts {
-    reached(digits.size, parts, p, turn + 1)
-      == reached(digits.size, parts, p, turn) + Int(p == part)
+    reached(digits.size, parts, p, visit + 1)
+      == reached(digits.size, parts, p, visit) + Int(p == part)
   }
 
   prove every s in 0..256 { (digit_in(s) == digits[at]) == (s == slot) }
@@ -324,16 +329,16 @@ proof fn place_from_tables<parts>(
   tables: [Table; parts],
   earlier: [u8; max_size],
   digits: [Int],
-  turn: Int,
+  visit: Int,
   slot: u8,
 ) {
-  spec at = item_at(digits.size, parts, turn)
+  spec at = item_at(digits.size, parts, visit)
 
-  require parts == 1 or parts == 4, 0 <= turn < digits.size <= max_size, 0 <= at < digits.size
-  require digits[at] == digit_in(slot), earlier[turn] == earlier_at(digits, parts, turn)
+  require parts == 1 or parts == 4, 0 <= visit < digits.size <= max_size, 0 <= at < digits.size
+  require digits[at] == digit_in(slot), earlier[visit] == earlier_at(digits, parts, visit)
   require are_starts_up_to(tables, digits, 8, 0)
 
-  claim (tables[turn % parts][slot] + earlier[turn]) % 256 == places(digits)[at]
+  claim (tables[visit % parts][slot] + earlier[visit]) % 256 == places(digits)[at]
 
   stable.next_place_steps(digits, at)
 }

@@ -1,13 +1,13 @@
 // A bucket of low bytes for each high byte. They wait in a tray until there are enough to copy to
 // the scratch space together.
 
-part proofs/trays
+part proofs/buckets
 
 import ../order/keys { Half, keys_in }
 import ../passes/tables { Table, max_size, total_of }
 import ./pages { Pages, tray_size }
 
-// Each bucket has two trays, which take turns, so that in a run of similar values one byte needn't
+// Each bucket has two trays, which alternate, so that in a run of similar values one byte needn't
 // wait for the one before it.
 const tray_count = 2 * 256
 
@@ -84,16 +84,16 @@ inline fn Buckets.add_eight<T: Half>(edit self, bytes: [u8], k: Size, edit space
   @add(bytes, k + 7, 1, edit space)
 }
 
-// Adds the k-th of the keys.
-inline fn Buckets.add<T: Half>(edit self, bytes: [u8], k: Size, turn: Int, edit space: [T]) {
+// Adds the k-th of the keys. `side` says which of its bucket's two trays to use.
+inline fn Buckets.add<T: Half>(edit self, bytes: [u8], k: Size, side: Int, edit space: [T]) {
   proved require @hold_their_keys(space) and @added.size < space.size
-  proved require k < bytes.size / 2 and 0 <= turn < 2
+  proved require k < bytes.size / 2 and 0 <= side < 2
   claim @hold_their_keys(space) and @added == old @added + [keys_in(bytes)[k]]
   claim never panics
 
   (low, high) = (bytes[2 * k], bytes[2 * k + 1])
-  tray = 256 * turn + high
-  proof tray_is_in_order(self, space, tray)
+  tray = 256 * side + high
+  proof end_is_in_tray(self, space, tray)
   at = Int(@tray_ends[tray])
   @trays[at] = low
   @added = proof_only(@added + [256 * high + low])
@@ -122,7 +122,7 @@ pub fn Buckets.is_empty<T: Half>(self, high: u8, _space: [T]) -> Bool {
 }
 
 inline fn Buckets.waiting(self, tray: Int) -> [u8] {
-  proved require @is_in_order(tray)
+  proved require @is_end_in_tray(tray)
   claim result == @bytes_in(tray)
   claim never panics
 
@@ -142,8 +142,12 @@ pub simd fn Buckets.count<T: Half>(self, high: u8, space: [T]) -> Table {
   tables.total(partial)
 }
 
-inline fn count_bytes(bytes: [u8], turn: Int, edit partial: [[u32; tables.padded_size]; 8]) {
-  proved require 0 <= turn < 8
+inline fn count_bytes(
+  bytes: [u8],
+  table_number: Int,
+  edit partial: [[u32; tables.padded_size]; 8],
+) {
+  proved require 0 <= table_number < 8
     and every low in 0..256 { total_of(partial, low) + bytes.count_of(u8(low)) <= max_size }
   claim every low in 0..256 {
     total_of(partial, low) == total_of(old partial, low) + bytes.count_of(u8(low))
@@ -156,6 +160,6 @@ inline fn count_bytes(bytes: [u8], turn: Int, edit partial: [[u32; tables.padded
       total_of(partial, low) == total_of(old partial, low) + bytes[..at].count_of(u8(low))
     }
 
-    tables.add(edit partial, turn, byte, 1)
+    tables.add(edit partial, table_number, byte, 1)
   }
 }

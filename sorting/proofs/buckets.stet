@@ -1,6 +1,6 @@
 // Why each key that's added is in its bucket, either in a tray or in a page.
 
-part of trays
+part of buckets
 
 // The trays and the pages hold the low byte of each key that has been added, and no others.
 pub spec fn Buckets.hold_their_keys<T: Half>(self, space: [T]) -> Bool {
@@ -8,7 +8,7 @@ pub spec fn Buckets.hold_their_keys<T: Half>(self, space: [T]) -> Bool {
 
   @pages.fit(space.size)
     and @added.size <= space.size <= max_size
-    and (every tray in 0..tray_count { @is_in_order(tray) })
+    and (every tray in 0..tray_count { @is_end_in_tray(tray) })
     and @pages.stored() + @waiting_count() == @added.size
     and every high in 0..256 {
       every low in 0..256 {
@@ -17,13 +17,13 @@ pub spec fn Buckets.hold_their_keys<T: Half>(self, space: [T]) -> Bool {
     }
 }
 
-// A tray is never left full.
-spec fn Buckets.is_in_order(self, tray: Int) -> Bool {
+// The place for a tray's next byte is inside that tray, so it's never left full.
+spec fn Buckets.is_end_in_tray(self, tray: Int) -> Bool {
   0 <= tray < tray_count and tray * tray_size <= @tray_ends[tray] < (tray + 1) * tray_size
 }
 
 spec fn Buckets.bytes_in(self, tray: Int) -> [u8] {
-  if @is_in_order(tray) { @trays[tray * tray_size..@tray_ends[tray]] } else { [] }
+  if @is_end_in_tray(tray) { @trays[tray * tray_size..@tray_ends[tray]] } else { [] }
 }
 
 spec fn Buckets.waiting_count(self) -> Int { @tray_ends.sum(end => end % tray_size) }
@@ -43,15 +43,15 @@ proof fn empty_buckets_hold_nothing<T: Half>(buckets: Buckets, space: [T]) {
   claim buckets.hold_their_keys(space)
 }
 
-proof fn tray_is_in_order<T: Half>(buckets: Buckets, space: [T], tray: Int) {
+proof fn end_is_in_tray<T: Half>(buckets: Buckets, space: [T], tray: Int) {
   require buckets.hold_their_keys(space), 0 <= tray < tray_count
-  claim buckets.is_in_order(tray) and buckets.pages.fit(space.size)
+  claim buckets.is_end_in_tray(tray) and buckets.pages.fit(space.size)
   claim buckets.pages.stored() + buckets.tray_ends[tray] % tray_size <= buckets.added.size
 }
 
 proof fn bucket_is_its_parts<T: Half>(buckets: Buckets, space: [T], high: u8) {
   require buckets.hold_their_keys(space)
-  claim buckets.is_in_order(high) and buckets.is_in_order(256 + high)
+  claim buckets.is_end_in_tray(high) and buckets.is_end_in_tray(256 + high)
   claim buckets.pages.fit(space.size) and buckets.added.size <= max_size
   claim every low in 0..256 {
     buckets.count_of(space, high, low) == buckets.added.count_of(256 * high + low)
@@ -60,8 +60,8 @@ proof fn bucket_is_its_parts<T: Half>(buckets: Buckets, space: [T], high: u8) {
 
 // A low byte has been written at the end of a tray, and only that tray's end may have moved.
 spec fn has_written(before: Buckets, buckets: Buckets, tray: Int, low: u8) -> Bool {
-  before.is_in_order(tray)
-    and buckets.is_in_order(tray)
+  before.is_end_in_tray(tray)
+    and buckets.is_end_in_tray(tray)
     and buckets.trays == before.trays.with_item_at(before.tray_ends[tray], low)
     and buckets.tray_ends == before.tray_ends.with_item_at(tray, buckets.tray_ends[tray])
     and buckets.added == before.added + [256 * (tray % 256) + low]
@@ -76,7 +76,7 @@ proof fn other_trays_are_the_same<T: Half>(
 ) {
   require before.hold_their_keys(space), has_written(before, buckets, tray, low)
   claim every other in 0..tray_count {
-    buckets.is_in_order(other)
+    buckets.is_end_in_tray(other)
       and (other == tray or buckets.bytes_in(other) == before.bytes_in(other))
   }
 
