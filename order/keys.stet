@@ -134,14 +134,3 @@ pub spec fn keys_of<T: Half>(values: [T], order: Order) -> [Int] {
 pub spec fn digits_of<T: Half>(values: [T], byte: KeyByte, order: Order) -> [Int] {
   values.map(value => Int(digit(value, byte, order)))
 }
-
-// The keys that these bytes hold, each as its low byte and then its high one.
-pub spec fn keys_in(bytes: [u8]) -> [Int] {
-  opaque
-
-  claim result.size == bytes.size / 2
-  claim every k in 0..result.size { result[k] == bytes[2 * k] + 256 * bytes[2 * k + 1] }
-
-  range_list(0, bytes.size / 2)
-    .map(k => (bytes.get(2 * k) else 0) + 256 * (bytes.get(2 * k + 1) else 0))
-}

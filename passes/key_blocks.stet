@@ -1,10 +1,72 @@
-// Takes one key out of a block of them. Activations are often half zeros, which then needn't be
-// distributed and counted one by one.
+// A block of keys, as the long sort and percentiles work through them. Vector instructions load a
+// block, and can drop a key that keeps coming up, as zero does in activations. Its copies then
+// needn't be handled one by one. Each caller chooses its own size of block.
 
 part proofs/key_blocks
 
 import masks
-import ../order/keys { keys_in }
+import ../order/keys { Half, Order, keys_of }
+
+// Keys are held as pairs of bytes, since loading a byte is quicker than picking it out.
+pub type Block<size> = [u8; 2 * size]
+
+// `drop` takes whole rows of this many keys, which is one for each bit of its mask.
+pub const row_size = 32
+
+const row_bytes = 2 * row_size
+
+// The keys that these bytes hold, each as its low byte and then its high one.
+pub spec fn keys_in(bytes: [u8]) -> [Int] {
+  opaque
+
+  claim result.size == bytes.size / 2
+  claim every k in 0..result.size { result[k] == bytes[2 * k] + 256 * bytes[2 * k + 1] }
+
+  range_list(0, bytes.size / 2)
+    .map(k => (bytes.get(2 * k) else 0) + 256 * (bytes.get(2 * k + 1) else 0))
+}
+
+// Puts the values' keys at the front of the block. Returns the highest of them, and how many are
+// `zero_key`. A caller that ignores those doesn't pay for them.
+pub inline fn load<T: Half>(
+  values: [T],
+  edit block: [u8],
+  zero_key: u16,
+  order: Order,
+) -> (u16, u16) {
+  spec block_keys = keys_of(values, order)
+
+  require 2 * values.size <= block.size, values.size <= u16.max_value()
+  claim keys_in(block[..2 * values.size]) == block_keys
+  claim block_keys.all(key => key <= result.0)
+  claim never panics
+
+  var highest: u16 = 0, zero_count: u16 = 0
+  for k in 0..values.size {
+    key = keys.key(values[k], order)
+    block.store_le16(2 * k, key)
+    highest = max(highest, key)
+    zero_count += u16(key == zero_key)
+  }
+
+  (highest, zero_count)
+}
+
+// A block's keys are handled in groups of eight, with one prefetch for each. Returns how many
+// values apart those have to be to cover a whole block, when only `kept` keys are left in this one.
+pub inline fn prefetch_step(block_size: Size, kept: Size) -> Size { block_size / max(kept / 8, 1) }
+
+// With fewer copies than this in a block, a key isn't worth dropping.
+pub inline fn min_copies(block_size: Size) -> Size { block_size / 8 }
+
+pub inline fn count_copies(bytes: [u8], key: u16) -> u16 {
+  proved require bytes.size <= 2 * u16.max_value()
+  claim result == keys_in(bytes).count_of(key)
+
+  var count: u16 = 0
+  for k in 0..bytes.size / 2 { count += u16(bytes.load_le16(2 * k) == key) }
+  count
+}
 
 // Where a byte is, among those of eight keys.
 type ByteOffset = u8 where it < 16
@@ -28,21 +90,29 @@ fn picks_for(kept: Int) -> [ByteOffset; 16] {
 pub inline fn drop(edit block: [u8], dropped: u16) -> Size {
   spec input = keys_in(old block)
 
-  require block.size % 64 == 0
+  require block.size % row_bytes == 0
   claim result <= input.size and keys_in(block[..2 * result]) == input.filter(key => key != dropped)
   claim never panics
 
   var end: Size = 0
-  for row in 0..block.size / 64 {
+  for row in 0..block.size / row_bytes {
     // Packing never overwrites a key that hasn't been read.
-    invariant is_packed(old block, block, dropped, 64 * row, end)
+    invariant is_packed(old block, block, dropped, row_bytes * row, end)
 
-    kept = masks.bitmask_x32(k => block.load_le16(64 * row + 2 * k) != dropped)
-    for part in 0..4 {
+    kept = masks.bitmask_x32(k => block.load_le16(row_bytes * row + 2 * k) != dropped)
+    for part in 0..row_size / 8 {
       lanes = u8.wrap(kept >> (8 * part))
       spec before = block
-      pack(edit block, 64 * row + 16 * part, end, lanes)
-      proof eight_are_packed(old block, before, block, dropped, 64 * row + 16 * part, end, lanes)
+      pack(edit block, row_bytes * row + 16 * part, end, lanes)
+      proof eight_are_packed(
+        old block,
+        before,
+        block,
+        dropped,
+        row_bytes * row + 16 * part,
+        end,
+        lanes,
+      )
       end += 2 * lanes.count_ones()
     }
   }

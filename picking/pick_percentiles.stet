@@ -4,24 +4,16 @@
 part proofs/pick_percentiles
 
 import cpu/simd512
-import ../order/keys { Half, Order, keys_in, keys_of, nan_key }
+import ../order/keys { Half, Order, keys_of, nan_key }
 import ../order/stable { count_below, places }
-import ../passes/key_blocks
+import ../passes/key_blocks { Block, count_copies, keys_in, row_size }
 import ../passes/tables { read_ahead }
 
 // The scratch space has one count for each key.
 pub const key_count = 1 << 16
 
 pub const block_size = 512
-
-// With fewer copies than this in a block, a key isn't worth taking out.
-const min_copies = block_size / 8
-
-// `zeros.drop` takes whole rows of this many keys.
-const row_size = 32
-
-// Keys are held as pairs of bytes, as `zeros.drop` takes them.
-type Block = [u8; 2 * block_size]
+const min_copies = key_blocks.min_copies(block_size)
 
 // Which of `count` numbers a part asks for, from 1.
 pub spec fn place_for(count: Int, part: Int, whole: Int) -> Int {
@@ -91,12 +83,12 @@ simd fn count_keys<T: Half>(values: [T], edit counts: [Int], order: Order) {
   simd512.enable()
   counts.fill(0)
   zero_key = keys.key(T.from_bit_pattern(0), order)
-  var block: Block = [0; 2 * block_size], common: u16 = 0
+  var block: Block<block_size> = [0; 2 * block_size], common: u16 = 0
   for index in 0..values.size / block_size {
     invariant are_counts_of(counts, all_keys[..index * block_size])
 
     at = index * block_size
-    load_keys(values[at..at + block_size], edit block, order)
+    _ = key_blocks.load(values[at..at + block_size], edit block, zero_key, order)
     spec seen = all_keys[..at + block_size]
     prove seen == all_keys[..at] + keys_in(block[..2 * block_size])
     kept =
@@ -107,7 +99,7 @@ simd fn count_keys<T: Half>(values: [T], edit counts: [Int], order: Order) {
       for line in 0..block_size / 32 { values.prefetch(at + 32 * line + read_ahead) }
     }
 
-    step = block_size / max(kept / 8, 1)
+    step = key_blocks.prefetch_step(block_size, kept)
     add_keys(
       block[..2 * kept],
       edit counts,
@@ -124,20 +116,6 @@ simd fn count_keys<T: Half>(values: [T], edit counts: [Int], order: Order) {
   }
 }
 
-inline fn load_keys<T: Half>(values: [T], edit block: Block, order: Order) {
-  require values.size == block_size
-  claim keys_in(block) == keys_of(values, order)
-  claim never panics
-
-  for k in 0..block_size {
-    invariant every i in 0..k {
-      block[2 * i] + 256 * block[2 * i + 1] == keys_of(values, order)[i]
-    }
-
-    block.store_le16(2 * k, keys.key(values[k], order))
-  }
-}
-
 // Counts each key in `bytes`, and calls `before_group` before each eight of them.
 inline fn add_keys(
   bytes: [u8],
@@ -151,7 +129,7 @@ inline fn add_keys(
   proved require every key in 0..key_count { 0 <= counts[key] <= Size.max_items() }
 
   // Many zeros, counted one by one, would take as long as sorting them does.
-  proved require added.count_of(zero_key) < block_size / 8
+  proved require added.count_of(zero_key) < min_copies
   claim have_grown_by(old counts, counts, added)
 
   size = bytes.size / 2
@@ -179,7 +157,7 @@ inline fn add_keys(
 // left at its front. It always tries zero, since the sort does, and picking has to beat that. Then
 // it tries `common`, which is the last sample that was dropped, and new samples until one fails.
 inline fn count_common_keys(
-  edit block: Block,
+  edit block: Block<block_size>,
   index: Size,
   zero_key: u16,
   edit common: u16,
@@ -218,10 +196,13 @@ inline fn sample_position(index: Size, size: Size) -> Size {
   (Int(u16.wrap(index) *% 40_503) * size) >> 16
 }
 
+// Only whole blocks are loaded, so one has fewer keys left only if some were dropped.
+inline fn is_nothing_dropped(keys_left: Size) -> Bool { keys_left == block_size }
+
 // If `key` is common among the block's first `size` keys, counts its copies and drops them. Returns
 // how many keys are left at the front.
 inline fn count_if_common(
-  edit block: Block,
+  edit block: Block<block_size>,
   size: Size,
   key: u16,
   edit counts: [Int],
@@ -231,11 +212,11 @@ inline fn count_if_common(
     and are_counted_or_left(seen, counts, keys_in(block[..2 * size]))
   claim result <= size and are_counted_or_left(seen, counts, keys_in(block[..2 * result]))
   claim every k in 0..key_count { counts[k] >= (old counts)[k] }
-  claim if size == block_size { keys_in(block[..2 * result]).count_of(key) < min_copies }
+  claim if is_nothing_dropped(size) { keys_in(block[..2 * result]).count_of(key) < min_copies }
   claim never panics
 
   // Once one key has gone, another pass over the block only pays for a larger share of it.
-  needed = if size == block_size { min_copies } else { max(min_copies, size / 3) }
+  needed = if is_nothing_dropped(size) { min_copies } else { max(min_copies, size / 3) }
   if count_copies(block[..2 * (size / row_size * row_size)], key) < needed { return size }
 
   // More copies of the key fill up the last row, and are dropped with the rest.
@@ -246,15 +227,6 @@ inline fn count_if_common(
   kept = key_blocks.drop(edit block[..2 * end], key)
   counts[key] += size - kept
   kept
-}
-
-inline fn count_copies(bytes: [u8], key: u16) -> u16 {
-  proved require bytes.size <= 2 * block_size
-  claim result == keys_in(bytes).count_of(key)
-
-  var count: u16 = 0
-  for k in 0..bytes.size / 2 { count += u16(bytes.load_le16(2 * k) == key) }
-  count
 }
 
 // Turns each key's count into the number of values with that key or a lower one.

@@ -3,7 +3,8 @@
 
 part proofs/buckets
 
-import ../order/keys { Half, keys_in }
+import ../order/keys { Half }
+import ../passes/key_blocks { keys_in }
 import ../passes/tables { Table, max_size, total_of }
 import ./pages { Pages, tray_size }
 

@@ -4,9 +4,9 @@
 
 part proofs/long_sort
 
-import ../order/keys { Half, Order, keys_in, keys_of, nan_key }
+import ../order/keys { Half, Order, keys_of, nan_key }
 import ../order/stable { count_below, is_moved, places }
-import ../passes/key_blocks
+import ../passes/key_blocks { Block, keys_in }
 import ../passes/tables { Table, max_size, read_ahead, sum_below }
 import ./buckets { Buckets }
 import ./pages
@@ -16,9 +16,7 @@ import ./runs
 pub const min_size = 1 << 18
 
 const block_size = 1024
-
-// Keys are held as pairs of bytes, since loading a byte is quicker than picking it out.
-type Block = [u8; 2 * block_size]
+const min_copies = key_blocks.min_copies(block_size)
 
 pub simd fn sort<T: Half>(edit values: [T], edit scratch: [T], order: Order) {
   spec all_keys = keys_of(old values, order)
@@ -30,7 +28,7 @@ pub simd fn sort<T: Half>(edit values: [T], edit scratch: [T], order: Order) {
   edit space = scratch[..values.size]
   zero_key = keys.key(T.from_bit_pattern(0), order)
   var buckets = Buckets.new(space), nan_count: Size = 0, zero_count: Size = 0
-  var block: Block = [0; 2 * block_size]
+  var block: Block<block_size> = [0; 2 * block_size]
   for index in 0..values.size.ceil_div(block_size) {
     spec done = min(index * block_size, values.size)
 
@@ -43,7 +41,7 @@ pub simd fn sort<T: Half>(edit values: [T], edit scratch: [T], order: Order) {
     size = min(block_size, values.size - at)
     spec (before, nans_before) = (values, nan_count)
     proof block_is_unread(old values, values, at, at + size, nan_count, order)
-    (highest, zeros_here) = load_keys(values[at..at + size], edit block, zero_key, order)
+    (highest, zeros_here) = key_blocks.load(values[at..at + size], edit block, zero_key, order)
 
     // NaNs can't be rebuilt from their key, so they gather in the part that has been read.
     if highest == nan_key {
@@ -62,7 +60,7 @@ pub simd fn sort<T: Half>(edit values: [T], edit scratch: [T], order: Order) {
     )
 
     var kept = size
-    if size == block_size and zeros_here >= block_size / 8 {
+    if size == block_size and zeros_here >= min_copies {
       kept = key_blocks.drop(edit block[..2 * size], zero_key)
     }
 
@@ -78,7 +76,7 @@ pub simd fn sort<T: Half>(edit values: [T], edit scratch: [T], order: Order) {
     zero_count += size - kept
 
     // Ask for the next block a little at a time, however few keys this one has left.
-    step = block_size / max(kept / 8, 1)
+    step = key_blocks.prefetch_step(block_size, kept)
     buckets.add_all(
       block[..2 * kept],
       edit space,
@@ -100,31 +98,6 @@ pub simd fn sort<T: Half>(edit values: [T], edit scratch: [T], order: Order) {
     proof_only(all_keys),
   )
   proof all_are_in_place(old values, gathered, values, nan_count, order)
-}
-
-// Returns the highest of the keys, and how many of them are `zero_key`.
-inline fn load_keys<T: Half>(
-  values: [T],
-  edit block: Block,
-  zero_key: u16,
-  order: Order,
-) -> (u16, u16) {
-  spec block_keys = keys_of(values, order)
-
-  require values.size <= block_size
-  claim keys_in(block[..2 * values.size]) == block_keys
-  claim block_keys.all(key => key <= result.0)
-  claim never panics
-
-  var highest: u16 = 0, zero_count: u16 = 0
-  for k in 0..values.size {
-    key = keys.key(values[k], order)
-    block.store_le16(2 * k, key)
-    highest = max(highest, key)
-    zero_count += u16(key == zero_key)
-  }
-
-  (highest, zero_count)
 }
 
 // Moves the NaNs of the block at `at` to follow the `count` that are at the front of the values.
