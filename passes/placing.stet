@@ -1,12 +1,16 @@
 // One stable pass of a radix sort, by a byte-wide digit.
+//
+// This is the general form's pass. Its positions are Ints, so use it where an array may have any
+// size. tables.stet has a quicker `distribute`, for long arrays of fewer than 2^32 items.
 
 part proofs/placing
 
 import ../order/stable { count_below, place }
+import ./cache
 import ./counting { Counts, are_counts_of, block_size }
 
-// In items. That's one cache line of 16-bit floats.
-pub const prefetch_distance = 32
+// How far along a bucket to ask for memory, in items.
+pub const prefetch_distance = cache.line_size
 
 // No array in Stet is longer than this, so sums of counts can't overflow.
 const max_array_size = 1 << 48
@@ -66,7 +70,8 @@ pub inline fn store<T: Plain>(edit out: [T], to: Int, item: T) {
 
 // Takes the next free position for each of four digits. Real data crowds into a few buckets, where
 // one at a time would keep reading a position that was just written, and that stalls the processor.
-// So this reads all four first, and makes up for the digits that repeat.
+// So this reads all four first, and makes up for the digits that repeat. Unlike the one in
+// tables.stet, it compares the digits itself.
 inline fn take_four(edit next: Counts, a: u8, b: u8, c: u8, d: u8) -> (Int, Int, Int, Int) {
   spec one = taken(old next, a)
   spec two = taken(one, b)

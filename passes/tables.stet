@@ -1,8 +1,13 @@
 // Counts and places the items of a long array by a byte-wide digit, with tables of 32-bit numbers.
+//
+// placing.stet has a `distribute` and a `take_four` too. Use these where speed matters and there
+// are at most `max_size` items, since their tables are half the size, and vectors find the repeats.
+// The two share no code, so that the general form can check the forms that use these.
 
 part proofs/tables
 
 import ../order/stable { count_below, places }
+import ./cache { read_ahead }
 import ./placing { digits_by, is_ready_for }
 
 // The longest array whose positions fit in a Table.
@@ -33,9 +38,6 @@ pub spec fn total_of<n>(tables: [[u32; padded_size]; n], digit: Int) -> Int {
   tables.sum(table => Int(table[digit]))
 }
 
-// How far ahead to ask for the input, in items.
-pub const read_ahead = 1024
-
 // Digits are worked out a block at a time, since vector instructions can do that, but can't count.
 const block_size = 1024
 
@@ -64,7 +66,8 @@ pub inline fn count<T: Plain, n>(items: [T], digit_of: fn(T) -> u8) -> Table {
     }
 
     if steady_count(digits[..block.size]) is some(steady) {
-      for line in 0..block_size / 32 { items.prefetch(at + 32 * line + 2 * read_ahead) }
+      // The next block, which is `read_ahead` away, is about to be read. So ask for the one after.
+      cache.prefetch_block(items, at, 2 * read_ahead, block_size)
       proof steady_block(all_digits, at, digits[..block.size])
       add(edit tables, 0, digits[0], u32(steady))
       add(edit tables, 0, 0xff, u32(block.size - steady))
@@ -259,6 +262,7 @@ inline fn repeats_before(digits: [u8], at: Int, reach: Int) -> u8 {
 
 // Takes the next free position for each of four digits. One at a time would keep reading a position
 // that was just written, so this reads all four first, and makes up for the digits that repeat.
+// Unlike the one in placing.stet, it's told the repeats, which `note_repeats` found for the block.
 inline fn take_four(
   edit next: Table,
   digits: [u8],

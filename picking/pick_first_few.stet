@@ -7,9 +7,10 @@ part proofs/pick_first_few
 import ../order/keys { Half, Order, keys_of, nan_key }
 import ../order/rank_types { Rank }
 import ../order/stable { count_below, is_moved, places }
+import ../passes/cache { read_ahead }
 import ../passes/counting { Counts, are_counts_of }
 import ../passes/placing { digits_by }
-import ../passes/tables { read_ahead }
+import ../passes/tables
 
 // Values are counted this many at a time, so that the tables' 32-bit counts do for any array.
 pub const chunk_size = 1 << 18
@@ -72,7 +73,7 @@ pub simd fn gather<T: Half, R: Rank>(
 
     at = index * block_size
     block = values[at..min(at + block_size, values.size)]
-    for line in 0..block_size / 32 { values.prefetch(at + 32 * line + read_ahead) }
+    cache.prefetch_block(values, at, read_ahead, block_size)
     if not is_wanted(lowest_key(block, order), cut.key, ties_left) {
       proof block_is_passed(all_keys, cut, at, at + block.size, taken, ties_left)
       continue

@@ -6,8 +6,8 @@ part proofs/pick_percentiles
 import cpu/simd512
 import ../order/keys { Half, Order, keys_of, nan_key }
 import ../order/stable { count_below, places }
+import ../passes/cache { read_ahead }
 import ../passes/key_blocks { Block, count_copies, keys_in, row_size }
-import ../passes/tables { read_ahead }
 
 // The scratch space has one count for each key.
 pub const key_count = 1 << 16
@@ -80,7 +80,11 @@ simd fn count_keys<T: Half>(values: [T], edit counts: [Int], order: Order) {
   claim are_counts_of(counts, all_keys)
   claim never panics
 
+  // The compiler chooses which `simd` functions get a version for AVX-512, and wouldn't choose this
+  // one. But it scans each block several times for common keys, so without that version, sorted
+  // values take about a quarter longer.
   simd512.enable()
+
   counts.fill(0)
   zero_key = keys.key(T.from_bit_pattern(0), order)
   var block: Block<block_size> = [0; 2 * block_size], common: u16 = 0
@@ -95,9 +99,7 @@ simd fn count_keys<T: Half>(values: [T], edit counts: [Int], order: Order) {
       count_common_keys(edit block, index, zero_key, edit common, edit counts, proof_only(seen))
 
     // Ask for a later block a little at a time, or all at once if this one has no groups left.
-    if kept < 8 {
-      for line in 0..block_size / 32 { values.prefetch(at + 32 * line + read_ahead) }
-    }
+    if kept < 8 { cache.prefetch_block(values, at, read_ahead, block_size) }
 
     step = key_blocks.prefetch_step(block_size, kept)
     add_keys(

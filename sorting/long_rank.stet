@@ -6,7 +6,7 @@ part proofs/long_rank
 import ../order/keys { Half, Order, keys_of }
 import ../order/rank_types { Rank }
 import ../order/stable { count_below, place, places }
-import ../passes/tables { read_ahead }
+import ../passes/cache { read_ahead }
 
 // The array is worked through in this many parts side by side, each with its own table, so that in
 // a run of similar values one increment doesn't have to wait for the one before it.
@@ -22,6 +22,10 @@ pub const min_size = part_count * table_size
 
 // With 256 or fewer, the compiler would unroll a whole block, which runs at half the speed.
 const block_size = 512
+
+// How far ahead to ask for a part's ranks. The parts go side by side, so `read_ahead` values are
+// visited while each moves on by this many.
+const write_ahead = read_ahead / part_count
 
 // The values are swept twice, and both times each one adds 1 to its key's slot in its part's table.
 // The slots start as zeros when counting, and as each key's first rank when ranking.
@@ -119,7 +123,7 @@ inline fn run_sweep<T: Half, R: Rank>(
 
           i = 4 * group + k
           from = part * part_size + at + i
-          if sweep is :ranking and k == 0 { ranks.prefetch(from + 256) }
+          if sweep is :ranking and k == 0 { ranks.prefetch(from + write_ahead) }
           visit(
             sweep,
             from,

@@ -6,8 +6,9 @@ part proofs/long_sort
 
 import ../order/keys { Half, Order, keys_of, nan_key }
 import ../order/stable { count_below, is_moved, places }
+import ../passes/cache { read_ahead }
 import ../passes/key_blocks { Block, keys_in }
-import ../passes/tables { Table, max_size, read_ahead, sum_below }
+import ../passes/tables { Table, max_size, sum_below }
 import ./buckets { Buckets }
 import ./pages
 import ./runs

@@ -6,7 +6,8 @@ part proofs/long_sort_with_indexes
 
 import ../order/keys { Half, Order, digits_of, keys_of }
 import ../order/stable { count_below, is_moved, is_moved_up_to, places, places_are_stable_order }
-import ../passes/tables { Table, max_size, read_ahead }
+import ../passes/cache { read_ahead }
+import ../passes/tables { Table, max_size }
 import ./runs
 import ./short
 

@@ -6,6 +6,7 @@
 part proofs/pages
 
 import ../order/keys { Half }
+import ../passes/cache { read_ahead }
 import ../passes/tables { max_size, padded_size, total_of }
 
 // Bytes are stored this many at a time.
@@ -167,7 +168,8 @@ inline fn count_pairs<T: Half>(items: [T], edit partial: [[u32; padded_size]; 8]
   for group in 0..items.size / 8 {
     invariant has_counted(old partial, partial, items, 8 * group)
 
-    items.prefetch(8 * group + 512)
+    // An item holds the low bytes of two keys, so this is `read_ahead` keys away.
+    items.prefetch(8 * group + read_ahead / 2)
     for k in 0..8 {
       invariant has_counted(old partial, partial, items, 8 * group + k)
 

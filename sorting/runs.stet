@@ -4,7 +4,8 @@ part proofs/runs
 
 import ../order/keys { Half }
 import ../order/stable { count_below, places }
-import ../passes/tables { Table, read_ahead, sum_below }
+import ../passes/cache { read_ahead }
+import ../passes/tables { Table, sum_below }
 
 const row_size = 32
 
