@@ -3,8 +3,10 @@
 
 import half { BF16, F16 }
 import halfsort { Half, Order }
-import math { tau }
 import random
+import ./inputs
+import ./percentile_race { Picker, Sorter, part_lists }
+import ./timing { median_ratio }
 
 const size = 16_000_000
 const rounds = 7
@@ -15,9 +17,7 @@ type Side = first | last
 
 fn draw_bell<T: Half>(from_number: fn(F64) -> T) -> List<T> {
   var rng = random.new(1)
-  List.filled_by(size, _ => {
-    from_number((-2.0 * (1.0 - rng.float()).ln()).sqrt() * (tau * rng.float()).sin())
-  })
+  List.filled_by(size, _ => from_number(inputs.bell(edit rng)))
 }
 
 // `layout` says which of a row's positions have a zero, and is repeated for every row.
@@ -41,41 +41,20 @@ fn draw_layout(seed: Int) -> List<Bool> {
   runs.flat_map(has_zeros => List.filled(run_size, has_zeros))
 }
 
-fn seconds(work: fn()) -> F64 {
-  start = Clock.monotonic()
-  work()
-  (Clock.monotonic() - start).float_seconds()
+// Here, making the buffers counts toward picking's time.
+fn pick<T: Half>(values: [T], parts: [Int], order: Order) {
+  var picker = Picker<T>.new(parts)
+  picker.pick(values, order)
 }
-
-// How many times as long `work` takes as `other`. They take turns, and this is the median of the
-// rounds, so that a busy machine slows both alike.
-fn time_ratio(work: fn(), other: fn()) -> F64 {
-  List.filled_by(rounds, _ => seconds(work) / seconds(other)).sorted_by(ratio => ratio)[rounds / 2]
-}
-
-// Returns the count and the answers, for parts of 100.
-fn pick<T: Half>(values: [T], parts: [Int], order: Order) -> (Size, List<T>) {
-  var answers = List.filled(parts.size, T.from_bit_pattern(0))
-  var table = List.filled(halfsort.percentile_scratch_size, 0)
-
-  // allow(slow-guard): Checking the parts is some of the work that's being timed.
-  count = halfsort.percentiles(values, parts, 100, edit answers, edit table, order)
-  (count, answers)
-}
-
-const part_lists: List<List<Int>> = [[50, 90, 99], List.filled_by(101, part => part)]
 
 fn check_beats_sorting<T: Half>(what: Str, values: [T], order: Order, edit problems: List<Text>) {
-  var sorted = copy values, scratch = copy values
+  var sorter = Sorter.new(values)
   for parts in part_lists {
-    ratio = time_ratio(
-      () => { _ = pick(values, parts, order) },
-      () => {
-        sorted[..].copy_from(values)
-        halfsort.sort(edit sorted, edit scratch, order)
-      },
+    ratio = median_ratio(
+      rounds,
+      () => pick(values, parts, order),
+      () => sorter.copy_and_sort(values, order),
     )
-
     if ratio >= 1.0 {
       problems.push("{what}, {order}, {parts.size} parts: {ratio.to_fixed(2)} of sorting's time")
     }
@@ -92,8 +71,7 @@ fn check_like_even<T: Half>(
   edit problems: List<Text>,
 ) {
   for parts in part_lists {
-    ratio =
-      time_ratio(() => { _ = pick(values, parts, order) }, () => { _ = pick(even, parts, order) })
+    ratio = median_ratio(rounds, () => pick(values, parts, order), () => pick(even, parts, order))
     if ratio > 1.5 {
       problems.push("{what}, {order}, {parts.size} parts: {ratio.to_fixed(2)} of even's time")
     }

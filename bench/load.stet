@@ -1,13 +1,20 @@
-// Times the mix in TICKET.md. It takes the number of rounds, and optionally the names of the jobs
-// to run. For each job and format, it prints the best time of a round, and a checksum of the
-// answers, so that two builds can be compared.
+// Times the mix of jobs that the sorts were tuned for. It takes the number of rounds, and
+// optionally the names of the jobs to run. For each job and format, it prints the best time of a
+// round, and a checksum of the answers, so that two builds can be compared.
 
 import half { BF16, F16 }
 import halfsort { Half }
-import math { tau }
 import random
+import ./inputs { bell }
+import ./timing { ms_column, seconds }
 
-type Job = layer | cut_layer | rows | log | log_ranks | short_rows
+type Job =
+  | layer       // Sorts a model's activations.
+  | cut_layer   // The same, with the negative ones set to zero.
+  | rows        // Sorts long rows of scores with their indexes, best first.
+  | log         // Sorts a sensor's drifting readings with their indexes. A few are NaNs.
+  | log_ranks   // Ranks those readings.
+  | short_rows  // Sorts rows of 8 to 256 scores with their indexes.
 
 const layer_size = 16_000_000
 const row_count = 128
@@ -16,7 +23,7 @@ const log_size = 8_000_000
 const short_row_count = 100_000
 
 // Only the calls are timed, apart from short rows, which are too quick to time without refilling.
-type Tally { time: Duration = 0s, checksum: u64 = 0 }
+type Tally { time: F64 = 0.0, checksum: u64 = 0 }
 
 fn Tally.add(edit self, number: u64) { @checksum = @checksum *% 0x100_0000_01b3 +% number }
 
@@ -28,15 +35,7 @@ fn Tally.add_indexes(edit self, indexes: [u32]) {
   for index in indexes { @add(index) }
 }
 
-fn Tally.measure(edit self, work: fn()) {
-  start = Clock.monotonic()
-  work()
-  @time += Clock.monotonic() - start
-}
-
-fn bell(edit rng: random.Rng) -> F64 {
-  (-2.0 * (1.0 - rng.float()).ln()).sqrt() * (tau * rng.float()).sin()
-}
+fn Tally.measure(edit self, work: fn()) { @time += seconds(work) }
 
 fn reading(edit rng: random.Rng, at: Int) -> F64 {
   if rng.below(100) == 0 { return 0.0 / 0.0 }
@@ -129,20 +128,17 @@ fn Buffers.run(edit self, job: Job, input: [T]) -> Tally {
   tally
 }
 
-// Returns the sum of the jobs' times, in milliseconds.
+// Returns the sum of the jobs' times.
 fn time_jobs<T: Half>(format: Str, jobs: [Job], rounds: Size, from_number: fn(F64) -> T) -> F64 {
   var buffers = Buffers<T>.new(), total = 0.0
   for job in jobs {
     input = draw(job, from_number)
     tallies = List.filled_by(rounds, _ => buffers.run(job, input))
-    best = tallies.min_by(tally => tally.time.micros()) else panic("there is at least one round")
-    ms = best.time.float_seconds() * 1e3
-    Console.print(
-      "{format} {job.name.pad_end(11)}{ms.to_fixed(1).pad_start(7)} ms  {best.checksum}"
-    )
+    best = tallies.min_by(tally => tally.time) else panic("there is at least one round")
+    Console.print("{format} {job.name.pad_end(11)}{ms_column(best.time, 1, 7)} ms  {best.checksum}")
 
     // A round has one layer, and every other layer is cut.
-    total += if job is :layer | :cut_layer { ms / 2.0 } else { ms }
+    total += if job is :layer | :cut_layer { best.time / 2.0 } else { best.time }
   }
 
   total
@@ -160,6 +156,6 @@ fn main() -> u8 {
   jobs = if named.is_empty() { Job.all.list() } else { named }
   total =
     time_jobs("F16 ", jobs, rounds, F16.from_f64) + time_jobs("BF16", jobs, rounds, BF16.from_f64)
-  Console.print("the mix         {total.to_fixed(1).pad_start(7)} ms")
+  Console.print("the mix         {ms_column(total, 1, 7)} ms")
   0
 }

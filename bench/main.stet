@@ -4,6 +4,8 @@
 import half { BF16, F16 }
 import halfsort { Half }
 import random
+import ./inputs
+import ./timing { best_of, seconds }
 
 // Activations and scores crowd into a few buckets of the high byte, and a ramp fills every bucket
 // at the same pace, which is hard on the cache.
@@ -12,8 +14,8 @@ type Shape = any_bits | activations | scores | constant | ramp
 fn draw<T: Half>(shape: Shape, size: Size, from_number: fn(F64) -> T) -> List<T> {
   var rng = random.new(1)
   List.filled_by(size, i => match shape {
-    :any_bits => T.from_bit_pattern(u16(rng.below(1 << 16)))
-    :activations => from_number(rng.float() + rng.float() + rng.float() - 1.5)
+    :any_bits => inputs.any_bits<T>(edit rng)
+    :activations => from_number(inputs.rough_bell(edit rng))
     :scores => from_number(rng.float())
     :constant => from_number(1.0)
     :ramp => T.from_bit_pattern(u16.wrap(i))
@@ -22,13 +24,13 @@ fn draw<T: Half>(shape: Shape, size: Size, from_number: fn(F64) -> T) -> List<T>
 
 // Runs `work` on each array of `size` values in a fresh copy of the input. Copying isn't timed.
 fn time<T: Half>(input: [T], size: Size, work: fn(edit [T])) -> Text {
-  var values = copy input, best = F64.infinity()
-  for _ in 0..(2_000_000 / input.size).clamp(2, 200) {
+  var values = copy input
+  best = best_of((2_000_000 / input.size).clamp(2, 200), () => {
     values[..].copy_from(input)
-    start = Clock.monotonic()
-    for array in 0..input.size / size { work(edit values[array * size..(array + 1) * size]) }
-    best = min(best, (Clock.monotonic() - start).float_seconds())
-  }
+    seconds(() => {
+      for array in 0..input.size / size { work(edit values[array * size..(array + 1) * size]) }
+    })
+  })
 
   (best * 1e9 / F64(input.size)).to_fixed(2).pad_start(10)
 }

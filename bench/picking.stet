@@ -3,8 +3,10 @@
 
 import half { BF16, F16 }
 import halfsort { Half }
-import math { tau }
 import random
+import ./inputs
+import ./percentile_race { Picker, Sorter, part_lists }
+import ./timing { best_of, ms_column, seconds }
 
 const row_size = 128_000
 const best_count = 50
@@ -16,7 +18,7 @@ type Shape = shuffled | rising | falling | half_zeros
 fn draw<T: Half>(shape: Shape, size: Size, from_number: fn(F64) -> T) -> List<T> {
   var rng = random.new(1)
   var values = List.filled_by(size, _ => {
-    bell = (-2.0 * (1.0 - rng.float()).ln()).sqrt() * (tau * rng.float()).sin()
+    bell = inputs.bell(edit rng)
     from_number(if shape is :half_zeros { max(bell, 0.0) } else { bell })
   })
 
@@ -30,16 +32,7 @@ fn draw<T: Half>(shape: Shape, size: Size, from_number: fn(F64) -> T) -> List<T>
   values
 }
 
-fn best_time(runs: Size, work: fn()) -> F64 {
-  var best = F64.infinity()
-  for _ in 0..runs {
-    start = Clock.monotonic()
-    work()
-    best = min(best, (Clock.monotonic() - start).float_seconds() * 1e3)
-  }
-
-  best
-}
+fn best_time(rounds: Size, work: fn()) -> F64 { best_of(rounds, () => seconds(work)) }
 
 // Returns the times to pick and to sort.
 fn time_best_few<T: Half>(row: [T]) -> (F64, F64) {
@@ -66,18 +59,9 @@ fn time_best_few<T: Half>(row: [T]) -> (F64, F64) {
 }
 
 fn time_percentiles<T: Half>(readings: [T], parts: [Int]) -> (F64, F64) {
-  var values = copy readings, scratch = copy readings
-  var table = List.filled(halfsort.percentile_scratch_size, 0)
-  picking = best_time(9, () => {
-    // allow(slow-guard): Checking the parts is some of the work that's being timed.
-    _ = halfsort.percentiles(readings, parts, 100, edit values[..parts.size], edit table)
-  })
-
-  sorting = best_time(9, () => {
-    values[..].copy_from(readings)
-    halfsort.sort(edit values, edit scratch)
-  })
-
+  var sorter = Sorter.new(readings), picker = Picker<T>.new(parts)
+  picking = best_time(9, () => picker.pick(readings, :ascending))
+  sorting = best_time(9, () => sorter.copy_and_sort(readings, :ascending))
   (picking, sorting)
 }
 
@@ -86,13 +70,15 @@ fn time_format<T: Half>(format: Str, from_number: fn(F64) -> T) -> Bool {
   var is_quicker = true
   for shape in Shape.all {
     readings = draw(shape, reading_count, from_number)
-    jobs = [
+    var jobs: List<(Text, (F64, F64))> = [
       ("best 50", time_best_few(draw(shape, row_size, from_number))),
-      ("3 percentiles", time_percentiles(readings, [50, 90, 99])),
-      ("101 percentiles", time_percentiles(readings, List.filled_by(101, part => part))),
     ]
+    for parts in part_lists {
+      jobs.push(("{parts.size} percentiles", time_percentiles(readings, parts)))
+    }
+
     for (job, (picking, sorting)) in jobs {
-      times = picking.to_fixed(2).pad_start(8) + sorting.to_fixed(2).pad_start(8)
+      times = ms_column(picking, 2, 8) + ms_column(sorting, 2, 8)
       Console.print("{format} {shape.name.pad_end(12)}{job.pad_end(16)}{times}")
       if picking >= sorting { is_quicker = false }
     }

@@ -4,8 +4,9 @@
 
 import half { BF16, F16 }
 import halfsort { Half }
-import math { tau }
 import random
+import ./inputs
+import ./timing { best_of, ms_column, seconds }
 
 const row_size = 128_000
 
@@ -17,33 +18,28 @@ const row_count = 32
 type Shape = bell | half_zeros | constant | runs_of_2 | runs_of_4 | runs_of_8
 
 fn draw<T: Half>(shape: Shape, edit rng: random.Rng, from_number: fn(F64) -> T) -> T {
-  bell = 3.0 * (-2.0 * (1.0 - rng.float()).ln()).sqrt() * (tau * rng.float()).sin()
+  bell = 3.0 * inputs.bell(edit rng)
   match shape {
     :bell => from_number(bell)
     :half_zeros => from_number(max(bell, 0.0))
     :constant => from_number(1.0)
-    :runs_of_2 => T.from_bit_pattern(u16(rng.below(1 << 16)))
-    :runs_of_4 => T.from_bit_pattern(u16(rng.below(1 << 15)))
-    :runs_of_8 => T.from_bit_pattern(u16(rng.below(1 << 14)))
+    :runs_of_2 => inputs.any_bits<T>(edit rng, 1 << 16)
+    :runs_of_4 => inputs.any_bits<T>(edit rng, 1 << 15)
+    :runs_of_8 => inputs.any_bits<T>(edit rng, 1 << 14)
   }
 }
 
 fn time_for_a_row<T: Half>(rows: [List<T>], work: fn(edit [T], edit [u32])) -> F64 {
   var values = copy rows[0], indexes = List.filled_by(row_size, at => u32(at))
-  var best = F64.infinity()
-  for _ in 0..9 {
-    var total = 0s
+  best_of(9, () => {
+    var total = 0.0
     for row in rows {
       values[..].copy_from(row)
-      start = Clock.monotonic()
-      work(edit values, edit indexes)
-      total += Clock.monotonic() - start
+      total += seconds(() => work(edit values, edit indexes))
     }
 
-    best = min(best, total.float_seconds() * 1e3 / F64(rows.size))
-  }
-
-  best
+    total / F64(rows.size)
+  })
 }
 
 // Returns whether turning was always the quicker.
@@ -65,7 +61,7 @@ fn time_format<T: Half>(format: Str, from_number: fn(F64) -> T) -> Bool {
       halfsort.sort_with_indexes(edit values, edit indexes, edit scratch, edit spare, :descending)
     })
 
-    times = turning.to_fixed(3).pad_start(8) + sorting.to_fixed(3).pad_start(8)
+    times = ms_column(turning, 3, 8) + ms_column(sorting, 3, 8)
     Console.print("{format} {shape.name.pad_end(12)}{times}")
     if turning >= sorting { is_quicker = false }
   }

@@ -4,6 +4,7 @@
 
 import half { BF16, F16 }
 import random
+import ../bench/inputs
 import ../halfsort { Half, Order }
 import ../sorting/general
 import ../sorting/long_rank
@@ -15,9 +16,9 @@ type Shape = any_bits | bell | half_zeros | drifting | constant | ramp
 fn draw<T: Half>(shape: Shape, size: Size, from_number: fn(F64) -> T) -> List<T> {
   var rng = random.new(size)
   List.filled_by(size, at => {
-    bell = rng.float() + rng.float() + rng.float() - 1.5
+    bell = inputs.rough_bell(edit rng)
     match shape {
-      :any_bits => T.from_bit_pattern(u16(rng.below(1 << 16)))
+      :any_bits => inputs.any_bits<T>(edit rng)
       :bell => from_number(bell)
       :half_zeros => from_number(max(bell, 0.0))
       :drifting if rng.below(100) == 0 => T.from_bit_pattern(0xff81 + u16(rng.below(127)))
