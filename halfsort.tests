@@ -1,8 +1,8 @@
 import half { BF16, F16 }
-import random
 import sim
 import tasks
-import ./testing/mixes { Mix, draw_bits, zeros }
+import ./testing/fixtures { junk, junk_bits, nan, row_for, zeros }
+import ./testing/mixes { Mix, draw_bits, every_pattern_shuffled }
 import ./testing/model { Decoded }
 
 fn expect_keys_in_order<T: Decoded>(order: Order) {
@@ -34,23 +34,23 @@ fn expect_sorts_like_model<T: Decoded>(input: [T], order: Order) {
   positions = model.sorted_positions(input, order)
   sorted = positions.map(at => input[at])
 
-  var values = copy input, scratch = List.filled(input.size, T.of_bits(0x1234))
+  var values = copy input, scratch = List.filled(input.size, T.of_bits(junk_bits))
   sort(edit values, edit scratch, order)
   expect values == sorted
 
   // These indexes fall, so that breaking ties by index instead of by position would show.
   var carrying = copy input, indexes = List.filled_by(input.size, at => -at)
-  var index_scratch = List.filled(input.size + 3, 77)
+  var index_scratch = List.filled(input.size + 3, junk)
   sort_with_indexes(edit carrying, edit indexes, edit scratch, edit index_scratch, order)
   expect carrying == sorted and indexes == positions.map(at => -at)
-  expect index_scratch[input.size..] == [77, 77, 77]
+  expect index_scratch[input.size..] == [junk, junk, junk]
 }
 
 fn expect_ranks_like_model<T: Decoded>(values: [T], order: Order) {
   var expected = List.filled(values.size, 0)
   for place, at in model.sorted_positions(values, order) { expected[at] = place }
 
-  var narrow = List.filled(values.size, u32(77)), narrow_scratch = copy narrow
+  var narrow = List.filled(values.size, u32(junk)), narrow_scratch = copy narrow
   rank(values, edit narrow, edit narrow_scratch, order)
   expect narrow.map(Int) == expected
 
@@ -103,16 +103,14 @@ test "every short size agrees with the model" {
 }
 
 test "a shuffle of every bit pattern agrees with the model" {
-  var bits = List.filled_by(1 << 16, i => u16(i)), rng = random.new(1)
-  rng.shuffle(edit bits)
-  expect_like_model(bits, each(Order.all))
+  expect_like_model(every_pattern_shuffled(), each(Order.all))
 }
 
 test "sorting part of an array leaves the rest, and the spare scratch space, alone" {
-  var values = [9.0, 3.0, 2.0, 0.0].map(F16.from_f64), scratch = [F16.from_f64(7.0); 4]
+  var values = [9.0, 3.0, 2.0, 0.0].map(F16.from_f64), scratch = [F16.from_bits(junk_bits); 4]
   sort(edit values[1..3], edit scratch)
   expect values == [9.0, 2.0, 3.0, 0.0].map(F16.from_f64)
-  expect scratch[2..] == [F16.from_f64(7.0); 2]
+  expect scratch[2..] == [F16.from_bits(junk_bits); 2]
 }
 
 test "sorting by one column and then another keeps the first order among ties" {
@@ -126,13 +124,6 @@ test "sorting by one column and then another keeps the first order among ties" {
   expect rows == [3, 1, 2, 0]
 }
 
-// Its fields have different sizes, so it has padding too.
-data Row { id: u32, weight: F64, flag: u8 }
-
-fn row_for(at: Int) -> Row {
-  Row { id: u32(at), weight: F64(at) / 8.0, flag: u8.wrap(at) }
-}
-
 test "indexes that are records move whole, in each form of the sort" {
   size = each(short.max_size, short.max_size + 1, long_sort_with_indexes.min_size)
   (input, order) = (draw_bits(:few_high_bytes, size, 1).map(F16.from_bits), each(Order.all))
@@ -144,7 +135,7 @@ test "indexes that are records move whole, in each form of the sort" {
 }
 
 test "values that tie get consecutive ranks, in their input order" {
-  values = [5.0, 0.0 / 0.0, 2.0, 5.0, 9.0].map(F16.from_f64)
+  values = [5.0, nan, 2.0, 5.0, 9.0].map(F16.from_f64)
   var ranks = [0; 5], scratch = [0; 5]
   rank(values, edit ranks, edit scratch)
   expect ranks == [1, 4, 0, 2, 3]
@@ -198,8 +189,6 @@ test "a number can be rebuilt from its key" {
     expect bfloat.to_f32().is_nan() or keys.number_with<BF16>(key(bfloat, order), order) == bfloat
   }
 }
-
-const nan = 0.0 / 0.0
 
 fn expect_counts_from_the_slice<T: Decoded>() {
   values = [9.0, 4.0, nan, 6.0, 4.0, -1.0].map(T.of_number)

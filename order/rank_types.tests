@@ -3,7 +3,7 @@ import sim
 import tasks
 import ../halfsort { first_few, rank }
 import ../sorting/long_rank
-import ../testing/mixes { zeros }
+import ../testing/fixtures { zeros }
 
 // Stands in for u32, with a limit that a test can reach. Like u32, it panics on a larger number.
 const max_small_rank = long_rank.min_size

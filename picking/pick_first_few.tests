@@ -1,21 +1,22 @@
 import half { BF16, F16 }
-import random
 import sim
 import tasks
 import ../halfsort { first_few }
-import ../testing/mixes { Mix, draw_bits }
+import ../testing/fixtures { junk, junk_bits, nan, unwritten, unwritten_position }
+import ../testing/mixes { Mix, draw_bits, every_pattern_shuffled }
 import ../testing/model { Decoded }
 
-// What the call returns, and all of both output buffers, which start full of 7s.
+// What the call returns, and all of both output buffers.
 data Picks { count: Int, bits: List<u16>, positions: List<Int> }
 
 fn pick<T: Decoded, R: Rank>(values: [T], wanted: Size, order: Order) -> Picks {
-  var picked = List.filled(wanted, T.of_number(7.0)), positions = List.filled(wanted, R.from_int(7))
-  var scratch = List.filled(wanted + 3, T.of_bits(0x1234))
-  var position_scratch = List.filled(wanted + 3, R.from_int(77))
+  var picked = List.filled(wanted, T.of_number(unwritten))
+  var positions = List.filled(wanted, R.from_int(unwritten_position))
+  var scratch = List.filled(wanted + 3, T.of_bits(junk_bits))
+  var position_scratch = List.filled(wanted + 3, R.from_int(junk))
   count = first_few(values, edit picked, edit positions, edit scratch, edit position_scratch, order)
-  expect scratch[wanted..].all(spare => spare.bit_pattern() == 0x1234)
-  expect position_scratch[wanted..].all(spare => spare.as_int() == 77)
+  expect scratch[wanted..].all(spare => spare.bit_pattern() == junk_bits)
+  expect position_scratch[wanted..].all(spare => spare.as_int() == junk)
   Picks {
     count,
     bits: picked.map(value => value.bit_pattern()),
@@ -34,8 +35,6 @@ fn expect_case(values: [F64], order: Order, count: Int, picked: [F64], positions
   expect_picks(values.map(F16.from_f64), order, count, picked.map(F16.from_f64), positions)
   expect_picks(values.map(BF16.from_f64), order, count, picked.map(BF16.from_f64), positions)
 }
-
-const nan = 0.0 / 0.0
 
 test "where the cut falls among ties, the earliest are picked" {
   values = [0.5, -2.0, 8.0, 0.5, nan, 8.0, 0.5]
@@ -59,22 +58,12 @@ test "the order is ascending by default" {
 
 fn expect_zeros_and_infinity<T: Decoded>() {
   (plus, minus) = (T.of_bits(0), T.of_bits(0x8000))
-  (lowest, seven) = (T.of_number(-F64.infinity()), T.of_number(7.0))
+  lowest = T.of_number(-F64.infinity())
   values = [T.of_bits(0x7fc0), plus, lowest, T.of_bits(0xffc0), minus]
-  expect_picks(
-    values,
-    :ascending,
-    3,
-    [lowest, minus, plus, seven, seven, seven],
-    [2, 4, 1, 7, 7, 7],
-  )
-  expect_picks(
-    values,
-    :descending,
-    3,
-    [plus, minus, lowest, seven, seven, seven],
-    [1, 4, 2, 7, 7, 7],
-  )
+  (rest, rest_positions) =
+    (List.filled(3, T.of_number(unwritten)), List.filled(3, unwritten_position))
+  expect_picks(values, :ascending, 3, [lowest, minus, plus] + rest, [2, 4, 1] + rest_positions)
+  expect_picks(values, :descending, 3, [plus, minus, lowest] + rest, [1, 4, 2] + rest_positions)
 }
 
 test "with fewer numbers than are wanted, the rest of both buffers is left alone" {
@@ -91,7 +80,8 @@ test "the last of 300,000 values is found, and the rest tie" {
 }
 
 test "with no values, or only NaNs, nothing is picked" {
-  expect_case(List.filled(each(0, 3), nan), each(Order.all), 0, [7.0, 7.0], [7, 7])
+  values = List.filled(each(0, 3), nan)
+  expect_case(values, each(Order.all), 0, [unwritten; 2], [unwritten_position; 2])
 }
 
 fn expect_format_like_model<T: Decoded>(values: [T], wanted_counts: [Int], order: Order) {
@@ -99,8 +89,8 @@ fn expect_format_like_model<T: Decoded>(values: [T], wanted_counts: [Int], order
   for wanted in wanted_counts {
     var positions = copy sorted.first_items(wanted), picked = positions.map(at => values[at])
     count = positions.size
-    picked.grow_to(wanted, T.of_number(7.0))
-    positions.grow_to(wanted, 7)
+    picked.grow_to(wanted, T.of_number(unwritten))
+    positions.grow_to(wanted, unwritten_position)
     expect_picks(values, order, count, picked, positions)
   }
 }
@@ -135,10 +125,8 @@ test "every number wanted agrees with the model, on either side of two blocks" {
 // A bucket's last key shares its digit with the keys of other buckets, and the last bucket has
 // NaNs.
 test "the cut can fall at either end of a bucket, or next to the NaNs" {
-  var bits = List.filled_by(1 << 16, i => u16(i)), rng = random.new(1)
-  rng.shuffle(edit bits)
   wanted_counts = [1, 2, 128, 129, 130, 256, 257, 258, 63_490, 63_491, 65_282, 65_283]
-  expect_like_model(bits, wanted_counts, each(Order.all))
+  expect_like_model(every_pattern_shuffled(), wanted_counts, each(Order.all))
 }
 
 fn try_sizes(size: Size, wanted: Size, position_count: Size, scratch_size: Size, spare_size: Size) {

@@ -3,23 +3,41 @@ import random
 import sim
 import tasks
 import ../halfsort { percentile_scratch_size }
-import ../testing/mixes { Mix, draw_bits }
+import ../testing/fixtures { junk, nan, unwritten, zeros }
+import ../testing/mixes { Mix, draw_bits, every_pattern_shuffled }
 import ../testing/model { Decoded }
 
-// The answers start as 7s.
+// What the call returns, and all of the answers.
+data Picks<T: Decoded> { count: Int, answers: List<T> }
+
+// The sizes of the buffers to pass. By default, the scratch space has a few items to spare.
+data Sizes { answers: Size, scratch: Size = percentile_scratch_size + 3 }
+
+fn pick<T: Decoded>(values: [T], parts: [Int], whole: Int, order: Order, sizes: Sizes) -> Picks<T> {
+  var answers = List.filled(sizes.answers, T.of_number(unwritten))
+  var scratch = List.filled(sizes.scratch, -junk)
+  count = halfsort.percentiles(values, parts, whole, edit answers, edit scratch, order)
+  expect every at in percentile_scratch_size..scratch.size { scratch[at] == -junk }
+  Picks { count, answers }
+}
+
 fn expect_answers<T: Decoded>(
   values: [T],
   parts: [Int],
   whole: Int,
   order: Order,
   count: Int,
-  expected: [T],
+  answers: [T],
 ) {
-  var answers = List.filled(parts.size, T.of_number(7.0))
-  var scratch = List.filled(percentile_scratch_size + 3, -77)
-  expect halfsort.percentiles(values, parts, whole, edit answers, edit scratch, order) == count
-  expect answers == expected
-  expect scratch[percentile_scratch_size..] == [-77, -77, -77]
+  expect pick(values, parts, whole, order, Sizes { answers: parts.size })
+    == Picks { count, answers }
+}
+
+fn expect_panic<T: Decoded>(values: [T], parts: [Int], whole: Int, sizes: Sizes) {
+  sim.allow_panics(1)
+  expect tasks.isolated(() => {
+    pick(values, parts, whole, :ascending, sizes)
+  }) fails tasks.StopReport { .. }
 }
 
 // Tries a case in both formats.
@@ -27,8 +45,6 @@ fn expect_case(values: [F64], parts: [Int], whole: Int, order: Order, count: Int
   expect_answers(values.map(F16.from_f64), parts, whole, order, count, answers.map(F16.from_f64))
   expect_answers(values.map(BF16.from_f64), parts, whole, order, count, answers.map(BF16.from_f64))
 }
-
-const nan = 0.0 / 0.0
 
 test "parts can be in any order, with repeats, and NaNs aren't counted" {
   (values, parts) = ([40.0, nan, 15.0, 50.0, 20.0, 35.0, nan], [50, 0, 100, 40, 41, 50])
@@ -52,9 +68,9 @@ test "places are exact, and are rounded up" {
 }
 
 test "zeros keep their signs, infinity is a number, and there may be no parts" {
-  (minus_zero, infinity) = (F64.from_bits(1 << 63), F64.infinity())
-  values = [0.0, infinity, minus_zero, minus_zero]
-  expect_case(values, [1, 2, 3, 4], 4, :ascending, 4, [minus_zero, minus_zero, 0.0, infinity])
+  infinity = F64.infinity()
+  values = [0.0, infinity, -0.0, -0.0]
+  expect_case(values, [1, 2, 3, 4], 4, :ascending, 4, [-0.0, -0.0, 0.0, infinity])
   expect_case(values, [], 4, :ascending, 4, [])
 }
 
@@ -66,42 +82,39 @@ test "bits that are NaNs as half floats are counted as bfloat16 values" {
 }
 
 fn zeros_at_odd_positions() -> List<F64> {
-  row = [F64.from_bits(1 << 63), 0.0, 1.0, 0.0, nan, 0.0]
+  row = [-0.0, 0.0, 1.0, 0.0, nan, 0.0]
   List.filled_by(6000, at => row[at % row.size]) + [-2.0]
 }
 
 const edge_parts = [1, 2, 1001, 1002, 4001, 4002, 5001]
-const edge_answers = [-2.0, F64.from_bits(1 << 63), F64.from_bits(1 << 63), 0.0, 0.0, 1.0, 1.0]
-
-fn pick_edges<T: Decoded>(scratch_size: Size) -> (Size, List<T>) {
-  values = zeros_at_odd_positions().map(T.of_number)
-  var answers = List.filled(edge_parts.size, T.of_number(7.0))
-  var scratch = List.filled(scratch_size, -77)
-  count = halfsort.percentiles(values, edge_parts, 5001, edit answers, edit scratch)
-  (count, answers)
-}
+const edge_answers = [-2.0, -0.0, -0.0, 0.0, 0.0, 1.0, 1.0]
 
 test "zeros at the odd positions are kept apart from -0, NaNs and other common values" {
   expect_case(zeros_at_odd_positions(), edge_parts, 5001, :ascending, 5001, edge_answers)
 }
 
+fn expect_needs_scratch<T: Decoded>(size: Size) {
+  values = zeros_at_odd_positions().map(T.of_number)
+  enough = Sizes { answers: edge_parts.size, scratch: size }
+  expect pick(values, edge_parts, 5001, :ascending, enough)
+    == Picks { count: 5001, answers: edge_answers.map(T.of_number) }
+  expect_panic(values, edge_parts, 5001, Sizes { ..enough, scratch: size - 1 })
+}
+
 test "65,536 items of scratch space are enough, and one fewer panics" {
-  expect pick_edges<F16>(65_536) == (5001, edge_answers.map(F16.from_f64))
-  expect pick_edges<BF16>(65_536) == (5001, edge_answers.map(BF16.from_f64))
-  sim.allow_panics(2)
-  expect tasks.isolated(() => pick_edges<F16>(65_535)) fails tasks.StopReport { .. }
-  expect tasks.isolated(() => pick_edges<BF16>(65_535)) fails tasks.StopReport { .. }
+  expect_needs_scratch<F16>(65_536)
+  expect_needs_scratch<BF16>(65_536)
 }
 
 test "with no values, or only NaNs, nothing is written" {
   values = List.filled(each(0, 3, block_size), nan)
-  expect_case(values, [0, 50, 100], 100, each(Order.all), 0, [7.0, 7.0, 7.0])
+  expect_case(values, [0, 50, 100], 100, each(Order.all), 0, [unwritten; 3])
 }
 
 fn expect_format_like_model<T: Decoded>(values: [T], parts: [Int], whole: Int, order: Order) {
   numbers = model.number_positions(values, order).map(at => values[at])
   expected = parts.map(part => if numbers.is_empty() {
-    T.of_number(7.0)
+    T.of_number(unwritten)
   } else {
     numbers[model.place_for(numbers.size, part, whole) - 1]
   })
@@ -170,31 +183,20 @@ test "every place agrees with the model when a block has several common keys" {
 }
 
 test "a shuffle of every bit pattern agrees with the model" {
-  var bits = List.filled_by(1 << 16, i => u16(i)), rng = random.new(1)
-  rng.shuffle(edit bits)
-  expect_like_model(bits, every_part(100), 100, each(Order.all))
-}
-
-fn expect_panic(parts: [Int], whole: Int, answer_count: Size, scratch_size: Size) {
-  values = List.filled(each(0, 5), F16.from_bits(0))
-  sim.allow_panics(1)
-  expect tasks.isolated(() => {
-    var answers = List.filled(answer_count, F16.from_bits(0))
-    var scratch = List.filled(scratch_size, 0)
-    halfsort.percentiles(values, parts, whole, edit answers, edit scratch)
-  }) fails tasks.StopReport { .. }
+  expect_like_model(every_pattern_shuffled(), every_part(100), 100, each(Order.all))
 }
 
 test "a part or a whole that's out of range panics" {
   (part, whole) = each((101, 100), (-1, 100), (0, 0), (0, -1), (1, 1_000_000_001))
-  expect_panic([0, part], whole, 2, percentile_scratch_size)
+  expect_panic(zeros(each(0, 5)), [0, part], whole, Sizes { answers: 2 })
 }
 
 test "a whole that's out of range panics even with no parts" {
-  expect_panic([], each(0, 1_000_000_001), 0, percentile_scratch_size)
+  expect_panic(zeros(each(0, 5)), [], each(0, 1_000_000_001), Sizes { answers: 0 })
 }
 
 test "too few or too many answers panic, and so does a short scratch buffer" {
   (answer_count, missing) = each((2, 0), (4, 0), (3, 1))
-  expect_panic([1, 2, 3], 100, answer_count, percentile_scratch_size - missing)
+  sizes = Sizes { answers: answer_count, scratch: percentile_scratch_size - missing }
+  expect_panic(zeros(each(0, 5)), [1, 2, 3], 100, sizes)
 }

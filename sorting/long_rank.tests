@@ -1,4 +1,5 @@
 import half { BF16, F16 }
+import ../testing/fixtures { junk }
 import ../testing/mixes { Mix, draw_bits }
 import ../testing/model { Decoded }
 
@@ -7,11 +8,11 @@ fn expect_ranks_like_model<T: Decoded, R: Rank>(values: [T], order: Order) {
   var expected = List.filled(values.size, 0)
   for place, at in model.sorted_positions(values, order) { expected[at] = place }
 
-  var ranks = List.filled(values.size, R.from_int(77))
-  var scratch = List.filled(min_size + 3, R.from_int(77))
+  var ranks = List.filled(values.size, R.from_int(junk))
+  var scratch = List.filled(min_size + 3, R.from_int(junk))
   rank(values, edit ranks, edit scratch, order)
   expect ranks.map(place => place.as_int()) == expected
-  expect scratch[min_size..].all(spare => spare.as_int() == 77)
+  expect scratch[min_size..].all(spare => spare.as_int() == junk)
 }
 
 test "each mix agrees with the model, with and without leftover values" {

@@ -1,13 +1,14 @@
 import half { BF16, F16 }
 import random
+import ../testing/fixtures { junk_bits }
 import ../testing/mixes { Mix, draw_bits }
 import ../testing/model { Decoded }
 
 fn expect_sorts_like_model<T: Decoded>(input: [T], order: Order) {
-  var values = copy input, scratch = List.filled(input.size + 40, T.of_bits(0x1234))
+  var values = copy input, scratch = List.filled(input.size + 40, T.of_bits(junk_bits))
   sort(edit values, edit scratch, order)
   expect values == model.sorted(input, order)
-  expect scratch[input.size..] == [T.of_bits(0x1234); 40]
+  expect scratch[input.size..] == [T.of_bits(junk_bits); 40]
 }
 
 fn expect_like_model(bits: [u16], order: Order) {

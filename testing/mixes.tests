@@ -1,6 +1,5 @@
 // Generated bit patterns for the tests to sort.
 
-import half { F16 }
 import random
 
 // Both zeros, the smallest subnormals, and each format's infinities with their neighbors.
@@ -40,4 +39,8 @@ pub fn draw_bits(mix: Mix, size: Size, seed: Int) -> List<u16> {
   })
 }
 
-pub fn zeros(size: Size) -> List<F16> { List.filled(size, F16.from_bits(0)) }
+pub fn every_pattern_shuffled() -> List<u16> {
+  var bits = List.filled_by(1 << 16, i => u16(i)), rng = random.new(1)
+  rng.shuffle(edit bits)
+  bits
+}

@@ -1,5 +1,5 @@
-// A slow model of the order, written from SPEC.md and the tickets. It compares decoded numbers, and
-// never uses keys.
+// A slow model of the order, as SPEC.md, NOTES.md and README.md give it. It compares decoded
+// numbers, and never uses keys.
 
 import half { BF16, F16 }
 import ../halfsort { Half, Order }

@@ -2,6 +2,7 @@ import half { BF16, F16 }
 import sim
 import tasks
 import ../halfsort { turn_round, turn_round_with_indexes }
+import ../testing/fixtures { nan, row_for }
 import ../testing/mixes { Mix, draw_bits }
 import ../testing/model { Decoded }
 
@@ -132,13 +133,6 @@ test "NaNs stay at the end, in their own order, and are out of order anywhere el
   expect_nans_stay_last<BF16>()
 }
 
-// Its fields have different sizes, so it has padding too.
-data Row { id: u32, weight: F64, flag: u8 }
-
-fn row_for(at: Int) -> Row {
-  Row { id: u32(at), weight: F64(at) / 8.0, flag: u8.wrap(at) }
-}
-
 test "indexes that are records move whole" {
   input = model.sorted(draw_bits(:one_high_byte, 1000, 1).map(F16.from_bits), :ascending)
   var values = copy input, rows = List.filled_by(input.size, row_for)
@@ -194,7 +188,6 @@ test "one pair that's out of order is found wherever it is" {
 }
 
 fn expect_slice_turns<T: Decoded>() {
-  nan = 0.0 / 0.0
   var values = [9.0, 1.0, 2.0, 2.0, nan, 0.0].map(T.of_number), indexes = [0, 1, 2, 3, 4, 5]
   expect not turn_round_with_indexes(edit values, edit indexes)
   expect turn_round_with_indexes(edit values[1..5], edit indexes[1..5])
