@@ -1,6 +1,9 @@
 import half { BF16, F16 }
 import sim
 import tasks
+import ./testing/against_model {
+  expect_carries_like_model, expect_ranks_like_model, expect_sorts_like_model,
+}
 import ./testing/fixtures { junk, junk_bits, nan, row_for, zeros }
 import ./testing/mixes { Mix, draw_bits, every_pattern_shuffled }
 import ./testing/model { Decoded }
@@ -29,42 +32,16 @@ test "the same bits can be a NaN as a half float and a number as a bfloat16" {
   expect key(BF16.from_bits(bits)) < 0xffff
 }
 
-// `==` on 16-bit floats compares their bits, so these checks also see a changed NaN or zero.
-fn expect_sorts_like_model<T: Decoded>(input: [T], order: Order) {
-  positions = model.sorted_positions(input, order)
-  sorted = positions.map(at => input[at])
-
-  var values = copy input, scratch = List.filled(input.size, T.of_bits(junk_bits))
-  sort(edit values, edit scratch, order)
-  expect values == sorted
-
-  // These indexes fall, so that breaking ties by index instead of by position would show.
-  var carrying = copy input, indexes = List.filled_by(input.size, at => -at)
-  var index_scratch = List.filled(input.size + 3, junk)
-  sort_with_indexes(edit carrying, edit indexes, edit scratch, edit index_scratch, order)
-  expect carrying == sorted and indexes == positions.map(at => -at)
-  expect index_scratch[input.size..] == [junk, junk, junk]
-}
-
-fn expect_ranks_like_model<T: Decoded>(values: [T], order: Order) {
-  var expected = List.filled(values.size, 0)
-  for place, at in model.sorted_positions(values, order) { expected[at] = place }
-
-  var narrow = List.filled(values.size, u32(junk)), narrow_scratch = copy narrow
-  rank(values, edit narrow, edit narrow_scratch, order)
-  expect narrow.map(Int) == expected
-
-  var wide = List.filled(values.size, -1), wide_scratch = List.filled(values.size + 3, -1)
-  rank(values, edit wide, edit wide_scratch, order)
-  expect wide == expected and wide_scratch[values.size..] == [-1, -1, -1]
+fn expect_format_like_model<T: Decoded>(values: [T], order: Order) {
+  expect_sorts_like_model(values, order, sort)
+  expect_carries_like_model(values, order, sort_with_indexes)
+  expect_ranks_like_model(values, order, values.size, u32(junk), rank)
+  expect_ranks_like_model(values, order, values.size, -junk, rank)
 }
 
 fn expect_like_model(bits: [u16], order: Order) {
-  (halves, bfloats) = (bits.map(F16.from_bits), bits.map(BF16.from_bits))
-  expect_sorts_like_model(halves, order)
-  expect_sorts_like_model(bfloats, order)
-  expect_ranks_like_model(halves, order)
-  expect_ranks_like_model(bfloats, order)
+  expect_format_like_model(bits.map(F16.from_bits), order)
+  expect_format_like_model(bits.map(BF16.from_bits), order)
 }
 
 fn sorted_bits(bits: [u16], order: Order) -> List<u16> {

@@ -1,19 +1,11 @@
 import half { BF16, F16 }
 import random
-import ../testing/fixtures { junk_bits }
+import ../testing/against_model { expect_sorts_like_model }
 import ../testing/mixes { Mix, draw_bits }
-import ../testing/model { Decoded }
-
-fn expect_sorts_like_model<T: Decoded>(input: [T], order: Order) {
-  var values = copy input, scratch = List.filled(input.size + 40, T.of_bits(junk_bits))
-  sort(edit values, edit scratch, order)
-  expect values == model.sorted(input, order)
-  expect scratch[input.size..] == [T.of_bits(junk_bits); 40]
-}
 
 fn expect_like_model(bits: [u16], order: Order) {
-  expect_sorts_like_model(bits.map(F16.from_bits), order)
-  expect_sorts_like_model(bits.map(BF16.from_bits), order)
+  expect_sorts_like_model(bits.map(F16.from_bits), order, sort)
+  expect_sorts_like_model(bits.map(BF16.from_bits), order, sort)
 }
 
 test "each mix agrees with the model, with and without a partial block" {

@@ -1,23 +1,11 @@
 import half { BF16, F16 }
-import ../testing/fixtures { junk, junk_bits }
+import ../testing/against_model { expect_carries_like_model }
 import ../testing/mixes { Mix, draw_bits }
-import ../testing/model { Decoded }
 
 // These passes work for any size, so the tests can be much shorter than `min_size`.
-fn expect_sorts_like_model<T: Decoded>(input: [T], order: Order) {
-  positions = model.sorted_positions(input, order)
-  var values = copy input, scratch = List.filled(input.size + 40, T.of_bits(junk_bits))
-  var indexes = List.filled_by(input.size, at => -at)
-  var index_scratch = List.filled(input.size + 3, junk)
-  sort(edit values, edit indexes, edit scratch, edit index_scratch, order)
-  expect values == positions.map(at => input[at]) and indexes == positions.map(at => -at)
-  expect scratch[input.size..] == [T.of_bits(junk_bits); 40]
-    and index_scratch[input.size..] == [junk; 3]
-}
-
 fn expect_like_model(bits: [u16], order: Order) {
-  expect_sorts_like_model(bits.map(F16.from_bits), order)
-  expect_sorts_like_model(bits.map(BF16.from_bits), order)
+  expect_carries_like_model(bits.map(F16.from_bits), order, sort)
+  expect_carries_like_model(bits.map(BF16.from_bits), order, sort)
 }
 
 type Length = Int where 0 <= it <= 5000
