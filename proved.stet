@@ -215,8 +215,8 @@ pub fn turned_and_sorted<T: Half, I: Plain>(
   spec other_keys = keys.keys_of(values, opposite(order))
   spec (sorted_values, sorted_indexes) = (values, indexes)
   halfsort.sort_with_indexes(edit values, edit indexes, edit scratch, edit spare, opposite(order))
-  proof turning.moves_agree(other_keys, sorted_values, turned, values)
-  proof turning.moves_agree(other_keys, sorted_indexes, turned_indexes, indexes)
+  proof stable.moves_agree(other_keys, sorted_values, turned, values)
+  proof stable.moves_agree(other_keys, sorted_indexes, turned_indexes, indexes)
   (turned, turned_indexes, values, indexes)
 }
 

@@ -225,7 +225,7 @@ inline fn count_if_common(
   spec before = keys_in(block[..2 * size])
   end = size.round_up(row_size)
   for k in size..end { block.store_le16(2 * k, key) }
-  proof only_copies_are_dropped(before, keys_in(block[..2 * end]), key)
+  proof key_blocks.only_copies_are_dropped(before, keys_in(block[..2 * end]), key)
   kept = key_blocks.drop(edit block[..2 * end], key)
   counts[key] += size - kept
   kept

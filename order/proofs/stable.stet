@@ -13,6 +13,11 @@ pub proof fn one_more(keys: [Int], at: Int) {
   }
 }
 
+pub proof fn same_are_below(a: [Int], a_limit: Int, b: [Int], b_limit: Int) {
+  require a.size == b.size, every i in 0..a.size { (a[i] < a_limit) == (b[i] < b_limit) }
+  claim count_below(a, a_limit) == count_below(b, b_limit)
+}
+
 pub proof fn place_is_among_ties(keys: [Int], i: Int) {
   require 0 <= i < keys.size
   claim count_below(keys, keys[i]) <= places(keys)[i] < count_below(keys, keys[i] + 1)
@@ -82,6 +87,14 @@ pub proof fn every_position_is_filled(keys: [Int], positions: [Int]) {
   pigeonhole_in_range(positions, p => p, 0, keys.size)
 }
 
+pub proof fn place_is_filled(keys: [Int], place: Int) {
+  require 0 <= place < keys.size
+  claim any i in 0..keys.size { places(keys)[i] == place }
+
+  places_are_stable_order(keys)
+  every_position_is_filled(keys, places(keys))
+}
+
 // By induction on the position: whichever item `a` puts just before this one, `b` puts before it
 // too.
 proof fn not_above(keys: [Int], a: [Int], b: [Int], i: Int) {
@@ -127,6 +140,32 @@ pub proof fn two_passes_sort(keys: [Int], lows: [Int], highs: [Int], moved_highs
     }
   }
 
+  stable_order_is_unique(keys, both)
+}
+
+// A stable sort by keys with the same ties doesn't change where a later sort puts anything.
+pub proof fn first_sort_is_undone(keys: [Int], other_keys: [Int], moved_keys: [Int]) {
+  spec (there, back) = (places(other_keys), places(moved_keys))
+
+  require is_moved(keys, moved_keys, there)
+  require every i in 0..keys.size {
+    every j in 0..keys.size {
+      if keys[i] == keys[j] { other_keys[i] == other_keys[j] }
+    }
+  }
+
+  claim every i in 0..keys.size { back[there[i]] == places(keys)[i] }
+
+  places_are_stable_order(other_keys)
+
+  // The first sort leaves ties in their order, so the second sees the same order among the items.
+  prove every i in 0..keys.size {
+    every j in 0..keys.size {
+      if goes_before(keys, i, j) { goes_before(moved_keys, there[i], there[j]) }
+    }
+  }
+
+  both = there.map(p => if 0 <= p < back.size { back[p] } else { 0 })
   stable_order_is_unique(keys, both)
 }
 
@@ -178,6 +217,15 @@ pub proof fn moving_sorts(keys: [Int], moved: [Int]) {
   claim every q in 0..moved.size {
     every p in 0..q { moved[p] <= moved[q] }
   }
+
+  places_are_stable_order(keys)
+  every_position_is_filled(keys, places(keys))
+}
+
+// Every position is filled, so the places alone say what the outcome is.
+pub proof fn moves_agree<T: Exact>(keys: [Int], before: [T], a: [T], b: [T]) {
+  require is_moved(before, a, places(keys)), is_moved(before, b, places(keys))
+  claim identical(a, b)
 
   places_are_stable_order(keys)
   every_position_is_filled(keys, places(keys))

@@ -127,3 +127,21 @@ proof fn lanes_are_packed(
     prove block[end + 2 * kept - 2] + 256 * block[end + 2 * kept - 1] == next
   }
 }
+
+// Dropping a key leaves just the block's other keys, whether or not it was padded with more copies.
+pub proof fn only_copies_are_dropped(block: [Int], padded: [Int], dropped: Int) {
+  spec kept = padded.filter(key => key != dropped)
+
+  require block.size <= padded.size
+  require every i in 0..padded.size {
+    padded[i] == if i < block.size { block[i] } else { dropped }
+  }
+
+  claim kept.size == block.size - block.count_of(dropped)
+  claim every key in 0..1 << 16 {
+    kept.count_of(key) == if key == dropped { 0 } else { block.count_of(key) }
+  }
+
+  prove padded == block + padded[block.size..]
+  prove kept == block.filter(key => key != dropped)
+}

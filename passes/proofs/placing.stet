@@ -30,6 +30,7 @@ proof fn one_step(next: [Int], digits: [Int], at: Int) {
   claim is_ready_for(taken(next, digits[at]), digits, at + 1)
 }
 
+// Four at once is the same as one at a time, since each step leaves `next` ready for another.
 proof fn four_steps(next: [Int], digits: [Int], at: Int) {
   require is_ready_for(next, digits, at),
     at + 4 <= digits.size,
@@ -43,9 +44,8 @@ proof fn four_steps(next: [Int], digits: [Int], at: Int) {
     and three[digits[at + 3]] == place(digits, at + 3)
   claim is_ready_for(taken(three, digits[at + 3]), digits, at + 4)
 
-  // Four at once is the same as one at a time.
   one_step(next, digits, at)
-  one_step(one, digits, at + 1)    // The second digit.
-  one_step(two, digits, at + 2)    // The third.
-  one_step(three, digits, at + 3)  // The fourth.
+  one_step(one, digits, at + 1)
+  one_step(two, digits, at + 2)
+  one_step(three, digits, at + 3)
 }

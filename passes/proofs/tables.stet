@@ -101,8 +101,8 @@ proof fn four_places(next: Table, digits: [Int], at: Int, block: [u8], k: Int) {
 
   // Each of the first three digits moves its bucket's next place along by one.
   stable.one_more(digits, at)
-  stable.one_more(digits, at + 1)  // That gives the third digit's place.
-  stable.one_more(digits, at + 2)  // That gives the fourth digit's place.
+  stable.one_more(digits, at + 1)
+  stable.one_more(digits, at + 2)
 }
 
 proof fn four_are_taken(before: Table, next: Table, digits: [Int], at: Int, block: [u8], k: Int) {

@@ -18,7 +18,7 @@ proof fn highs_add_up<T: Half>(values: [T], counts: Counts, order: Order) {
 
   prove every d in 0..257 { counts[..d].sum() == count_below(digits, d) }
   prove every d in 0..257 { count_below(digits, d) == count_below(all_keys, 256 * d) } by {
-    same_are_below(digits, d, all_keys, 256 * d)
+    stable.same_are_below(digits, d, all_keys, 256 * d)
   }
 }
 
@@ -33,11 +33,6 @@ proof fn lows_add_up<T: Half>(values: [T], counts: Counts, high: u8, order: Orde
   }
 
   prove every d in 0..255 { counts[d] == all_keys.count_of(256 * high + d) }
-}
-
-proof fn same_are_below(a: [Int], a_limit: Int, b: [Int], b_limit: Int) {
-  require a.size == b.size, every i in 0..a.size { (a[i] < a_limit) == (b[i] < b_limit) }
-  claim count_below(a, a_limit) == count_below(b, b_limit)
 }
 
 // What `gather` has in `taken` and `ties_left`, once it has been through the keys before `at`.

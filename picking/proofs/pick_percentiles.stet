@@ -19,24 +19,6 @@ spec fn are_counted_or_left(seen: [Int], counts: [Int], left: [Int]) -> Bool {
   }
 }
 
-// Dropping a key from a block that's padded with it leaves just the block's other keys.
-proof fn only_copies_are_dropped(block: [Int], padded: [Int], dropped: Int) {
-  spec kept = padded.filter(key => key != dropped)
-
-  require block.size <= padded.size
-  require every i in 0..padded.size {
-    padded[i] == if i < block.size { block[i] } else { dropped }
-  }
-
-  claim kept.size == block.size - block.count_of(dropped)
-  claim every key in 0..key_count {
-    kept.count_of(key) == if key == dropped { 0 } else { block.count_of(key) }
-  }
-
-  prove padded == block + padded[block.size..]
-  prove kept == block.filter(key => key != dropped)
-}
-
 // A key's values take the places that follow those of all the lower keys.
 proof fn key_is_at<T: Half>(values: [T], key: Int, place: Int, order: Order) {
   spec all_keys = keys_of(values, order)
@@ -64,13 +46,5 @@ pub proof fn number_is_in_sorted<T: Half>(
 
   claim identical(value, sorted[place])
 
-  place_is_filled(all_keys, place)
-}
-
-proof fn place_is_filled(all_keys: [Int], place: Int) {
-  require 0 <= place < all_keys.size
-  claim any i in 0..all_keys.size { places(all_keys)[i] == place }
-
-  stable.places_are_stable_order(all_keys)
-  stable.every_position_is_filled(all_keys, places(all_keys))
+  stable.place_is_filled(all_keys, place)
 }

@@ -105,20 +105,7 @@ proof fn block_is_accounted_for(
   )
   claim added.size + zero_count == at and kept.size <= end - at
 
-  block = all_keys[at..end]
-  prove every key in 0..1 << 16 {
-    block.count_of(key)
-      == kept.count_of(key) + if key == zero_key { block.size - kept.size } else { 0 }
-  } by {
-    dropping_keeps_the_others(block, zero_key, key)
-  }
-}
-
-proof fn dropping_keeps_the_others(block: [Int], dropped: Int, key: Int) {
-  spec kept = block.filter(other => other != dropped)
-
-  claim block.count_of(key)
-    == kept.count_of(key) + if key == dropped { block.size - kept.size } else { 0 }
+  key_blocks.only_copies_are_dropped(all_keys[at..end], all_keys[at..end], zero_key)
 }
 
 proof fn nans_come_last<T: Exact>(input: [T], values: [T], all_keys: [Int], count: Int) {

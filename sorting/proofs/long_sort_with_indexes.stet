@@ -36,7 +36,7 @@ proof fn after_first_pass<T: Half>(values: [T], halfway: [T], order: Order) {
   claim every i in 0..values.size { places(moved)[places(highs)[i]] == places(all_keys)[i] }
 
   first_pass_groups(all_keys, highs, moved)
-  first_pass_keeps_ties(all_keys, highs, moved)
+  stable.first_sort_is_undone(all_keys, highs, moved)  // Keys that tie have the same high byte.
 }
 
 proof fn first_pass_groups(all_keys: [Int], highs: [Int], moved: [Int]) {
@@ -51,25 +51,6 @@ proof fn first_pass_groups(all_keys: [Int], highs: [Int], moved: [Int]) {
   } by {
     stable.places_split_at(highs, high)
   }
-}
-
-proof fn first_pass_keeps_ties(all_keys: [Int], highs: [Int], moved: [Int]) {
-  require is_moved(all_keys, moved, places(highs))
-  require every i in 0..highs.size { highs[i] == all_keys[i] / 256 }
-  claim every i in 0..highs.size { places(moved)[places(highs)[i]] == places(all_keys)[i] }
-
-  places_are_stable_order(highs)
-  (first, second) = (places(highs), places(moved))
-  both = first.map(p => if 0 <= p < second.size { second[p] } else { 0 })
-
-  // Values with the same key have the same high byte, so the first pass leaves them in order.
-  prove every i in 0..highs.size {
-    every j in 0..highs.size {
-      if stable.goes_before(all_keys, i, j) { stable.goes_before(moved, first[i], first[j]) }
-    }
-  }
-
-  stable.stable_order_is_unique(all_keys, both)
 }
 
 // A bucket's values go to its own part of the output, in order of their low bytes.

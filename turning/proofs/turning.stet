@@ -163,15 +163,6 @@ proof fn numbers_are_turned<T: Half>(before: [T], after: [T], count: Int, order:
   }
 }
 
-// Every position is filled, so the places alone say what the outcome is.
-pub proof fn moves_agree<T: Exact>(all_keys: [Int], before: [T], a: [T], b: [T]) {
-  require is_moved(before, a, places(all_keys)), is_moved(before, b, places(all_keys))
-  claim identical(a, b)
-
-  stable.places_are_stable_order(all_keys)
-  stable.every_position_is_filled(all_keys, places(all_keys))
-}
-
 // Turning twice keeps ties in their order, so it's a stable sort of what was already sorted.
 pub proof fn turning_back_undoes<T: Half>(values: [T], turned: [T], order: Order) {
   spec (all_keys, other_keys) = (keys_of(values, order), keys_of(values, other_order(order)))
@@ -187,32 +178,6 @@ pub proof fn turning_back_undoes<T: Half>(values: [T], turned: [T], order: Order
     other_keys[i] == if all_keys[i] == nan_key { nan_key } else { 0xffff - all_keys[i] }
   }
 
-  first_sort_is_undone(all_keys, other_keys, keys_of(turned, order))
+  stable.first_sort_is_undone(all_keys, other_keys, keys_of(turned, order))
   rising_keys_stay(all_keys)
-}
-
-// A stable sort by keys with the same ties doesn't change where a later sort puts anything.
-proof fn first_sort_is_undone(all_keys: [Int], other_keys: [Int], moved_keys: [Int]) {
-  spec (there, back) = (places(other_keys), places(moved_keys))
-
-  require is_moved(all_keys, moved_keys, there)
-  require every i in 0..all_keys.size {
-    every j in 0..all_keys.size {
-      if all_keys[i] == all_keys[j] { other_keys[i] == other_keys[j] }
-    }
-  }
-
-  claim every i in 0..all_keys.size { back[there[i]] == places(all_keys)[i] }
-
-  stable.places_are_stable_order(other_keys)
-
-  // The first sort leaves ties in their order, so the second sees the same order among the items.
-  prove every i in 0..all_keys.size {
-    every j in 0..all_keys.size {
-      if stable.goes_before(all_keys, i, j) { stable.goes_before(moved_keys, there[i], there[j]) }
-    }
-  }
-
-  both = there.map(p => if 0 <= p < back.size { back[p] } else { 0 })
-  stable.stable_order_is_unique(all_keys, both)
 }
