@@ -1,54 +1,116 @@
 # halfsort
-A Stet package that sorts half floats (`F16`) and bfloat16 values (`BF16`). It's a stable radix
-sort, in two byte-wide passes, and works only in the buffers that you give it. It can also turn a
-sorted array round, and pick the first few values, or percentiles, without sorting.
+This Stet package sorts arrays of half floats (`F16`) and bfloat16 values (`BF16`). It's for
+programs that keep many sensor readings, model activations or scores in 16 bits. On long arrays in
+random order, it's many times quicker than the standard sort, and it works only in the buffers that
+you give it. It can also rank values, turn a sorted array round, and pick the first few values or
+percentiles without sorting.
 
 Numbers are ordered by value, with -0 just below +0. NaNs come last in both orders, and tie with
 each other. Values that tie keep their input order, and no value's bits are changed.
 
-## Using it
-Add this folder to your project with `stet add PATH/TO/halfsort local/halfsort`.
+## Sorting your first array
+In an empty folder, create a program and add this package to it. Replace `PATH/TO/halfsort` with the
+folder that this file is in.
+
+```sh
+stet new . tool empty
+stet add PATH/TO/halfsort local/halfsort
+```
+
+Replace src/main.stet with this program.
 
 ```stet
 import half { F16 }
 import local/halfsort
 
 fn main() {
-  scores = [0.5, -2.0, 8.0, 0.5].map(F16.from_f64)
+  var values = [0.5, -2.0, 8.0, 0.5].map(F16.from_f64)
 
-  var values = copy scores, scratch = copy scores
+  // The sort needs a second buffer, as long as the first, to work in.
+  var scratch = copy values
   halfsort.sort(edit values, edit scratch)
-  Console.print("{values}")  // [-2, 0.5, 0.5, 8]
-
-  // Largest first, along with the row that each came from.
-  var best = copy scores, rows: List<u32> = [0, 1, 2, 3], row_scratch = copy rows
-  halfsort.sort_with_indexes(edit best, edit rows, edit scratch, edit row_scratch, :descending)
-  Console.print("{rows}")  // [2, 0, 3, 1]
-
-  // Those are descending now, and this makes them ascending, with no scratch space.
-  if halfsort.turn_round_with_indexes(edit best, edit rows, :descending) {
-    Console.print("{best} {rows}")  // [-2, 0.5, 0.5, 8] [1, 0, 3, 2]
-  }
-
-  var ranks = List.filled(scores.size, u32(0))
-  halfsort.rank(scores, edit ranks, edit row_scratch)
-  Console.print("{ranks}")  // [1, 0, 3, 2]
-
-  // The best two and their rows, in buffers that hold just two.
-  var top = [F16.from_bits(0); 2], top_scratch = copy top
-  var top_rows = [u32(0); 2], spare = copy top_rows
-  count =
-    halfsort.first_few(scores, edit top, edit top_rows, edit top_scratch, edit spare, :descending)
-  Console.print("{top[..count]} {top_rows[..count]}")  // [8, 0.5] [2, 0]
-
-  // The median and the 90th percentile.
-  var answers = [F16.from_bits(0); 2], table = List.filled(halfsort.percentile_scratch_size, 0)
-  if halfsort.percentiles(scores, [50, 90], 100, edit answers, edit table) > 0 {
-    Console.print("{answers}")  // [0.5, 8]
-  }
+  Console.print("{values}")
 }
 ```
 
+Then run it, and it prints the sorted values.
+
+```console
+$ stet run
+[-2, 0.5, 0.5, 8]
+```
+
+`stet run` doesn't optimize, so use `stet build` for a program that has to be quick.
+
+## What's proved
+These hold for the public calls, for every input of every size, in both formats and both orders.
+- Both sorts put the numbers in order, with -0 below +0, and then the NaNs. Values that tie keep
+  their input order. No value is lost, repeated or changed by a bit.
+- `key` gives that same order. Ascending, -0 has the key just below +0's. In both orders, every NaN
+  has the highest key, and no number does.
+- Each index moves with its value, unchanged, whatever its type. Each rank is the position that the
+  sort gives that value, whether ranks are `u32`s or `Int`s.
+- Turning round returns true just when the values are in the order that you say, as they always are
+  after a sort in that order. It then puts each value and index where sorting in the other order
+  would. Otherwise it changes nothing.
+- An array that was turned round can be turned back, and then its values and indexes are what they
+  were, bit for bit.
+- `first_few` writes as many numbers as are wanted, or all that there are, and returns that count.
+  Each value and position is what the full sort has at that place, bit for bit, and no value is a
+  NaN. The rest of both buffers is left alone.
+- `percentiles` returns how many of the values aren't NaNs. Each answer is what the full sort has at
+  that part's exact place, bit for bit, and isn't a NaN. With no numbers, the answers are left
+  alone.
+- Scratch space beyond the documented size is left alone.
+- No call panics if its buffers' sizes are right, its parts and whole are in range, and it has at
+  most 2^32 values for `u32` ranks or positions.
+- No call runs forever.
+- No call allocates or frees memory. That's checked for this project's own builds (see below).
+
+The pass that counts two values at a time (passes/counting.stet) is proved to give a plain loop's
+counts. Ranking and picking can't change the values, since the compiler only lets them read those.
+
+The claims are on the calls in halfsort.stet, and proved.stet has the laws that follow from them.
+
+### Where the proofs stop
+- The key's proof for `F16` reads the bits as IEEE 754 defines them. That it agrees with
+  `F16.to_f32` is only tested, on all 65,536 bit patterns.
+- That no call allocates or frees is checked for the programs in this project, with the types that
+  they use. To have it checked in yours, put `claim never allocates` and `claim never frees` on your
+  function that makes the call. It's never checked for a JavaScript build.
+- That `rank` and `first_few` never panic is proved for `u32` and for `Int` separately. So if your
+  own function is generic over `Rank` and claims that it never panics, your project also has to
+  call it with each rank type that you use.
+- Nothing is proved about speed or stack use, or that the sorts make just two passes.
+
+### Checked on every call
+Each call checks its buffers' sizes, the ranges of the parts and the whole, and the limit on `u32`
+ranks and positions. A call that gets one wrong panics before it changes anything.
+
+## What's only tested
+That the order of `F16`s agrees with `F16.to_f32` is only tested. So is speed: a test checks that of
+percentiles on values that are half zeros, and benchmarks that are run by hand check the rest. The
+other tests try what's proved, and what a caller's code may do with the package's types.
+
+In this folder, `stet prove --thorough` checks the proofs, and `stet test --thorough --scripts` runs
+all of these but the two in slow/.
+- The tests compare each form, and the turning and picking calls, with a comparison sort of decoded
+  values. They try the limit on ranks and positions with a small type that stands in for `u32`.
+- test/long_arrays.stet compares the built calls with the general form on long arrays.
+- test/long_percentiles.stet checks known percentiles of 16 million values.
+- test/half_zeros.sh checks that `percentiles` beats copying and sorting on 16 million values that
+  are half zeros, in 26 layouts.
+- test/readme.sh runs the examples on this page, from an empty folder.
+- test/own_types.sh checks that a caller's own `Half` or `Rank` doesn't compile.
+- test/generic_library.sh checks that a caller's library can be proved when it's generic over them.
+  slow/generic_picking.sh, which is run by hand, does the same for picking.
+- slow/largest.sh needs 17 GB of memory, so it's run by hand. It tries both sorts on 2^32 - 1 and
+  2^32 values (with indexes of no size), and `u32` ranks on 2^32 - 1 and 2^32 + 1. Ranking exactly
+  2^32 values would take 32 GB, so the script leaves that to the proof. It also tries `first_few` on
+  either side of the limit for `u32`, `percentiles` on 10,000,000,001 values, and turning round on
+  2^32 + 5.
+
+## The calls
 | Call | What it does |
 |-|-|
 | `sort(values, scratch)` | Sorts the values. |
@@ -68,8 +130,34 @@ Your own code can be generic over `halfsort.Half` and `halfsort.Rank`, but it ca
 either, even one that narrows `F16` or `u32` with a `where`. To sort values that have tags, pass the
 tags as indexes.
 
-demo/main.stet finds percentiles and the largest few. Build it with
-`stet build demo/main.stet -o tmp/demo`, and run `tmp/demo`.
+demo/main.stet is a longer example, which finds percentiles, the largest few and ranks. To try it,
+run `stet run demo/main.stet` in this folder.
+
+### Sorting with indexes
+This program sorts scores from the largest down, along with the row that each came from. Then it
+turns them round.
+
+```stet
+import half { F16 }
+import local/halfsort
+
+fn main() {
+  var scores = [0.5, -2.0, 8.0, 0.5].map(F16.from_f64), scratch = copy scores
+  var rows: List<u32> = [0, 1, 2, 3], row_scratch = copy rows
+  halfsort.sort_with_indexes(edit scores, edit rows, edit scratch, edit row_scratch, :descending)
+  Console.print("{scores} {rows}")
+
+  if halfsort.turn_round_with_indexes(edit scores, edit rows, :descending) {
+    Console.print("{scores} {rows}")
+  }
+}
+```
+
+```console
+$ stet run
+[8, 0.5, 0.5, -2] [2, 0, 3, 1]
+[-2, 0.5, 0.5, 8] [1, 0, 3, 2]
+```
 
 ### Turning round
 The order that you pass is the one that the values are in now. They're in that order if sorting
@@ -99,32 +187,44 @@ For `percentiles`:
 - If n is 0, it writes no answers.
 - The scratch space is at least `percentile_scratch_size` `Int`s, which is 65,536, or 512 KB.
 
-## How it works
-The sorts always make two byte-wide passes, in a form that suits the array's size.
+### Parts that are only known at run time
+`percentiles` requires each part to be in range. If the compiler can't prove that, as when the parts
+come from your input, it checks them as the program runs, and may give you a `slow-guard` warning.
+The program still builds, and its answers are the same. There are two ways to clear the warning.
+- If a part could be out of range, check the parts yourself before the call, as the program below
+  does. You can then report a bad one, where the call would have panicked.
+- If you know that they're in range, write `// allow(slow-guard): your reason` on the line above the
+  call. The check stays, but it only reads each part once, so it costs very little.
 
-| Values | Call | Form |
-|-|-|-|
-| Up to 256 | All | Low byte and then high, with counts that fit in bytes (sorting/short.stet) |
-| From 16,384 | `sort_with_indexes` | High byte and then low, within each bucket (sorting/long_sort_with_indexes.stet) |
-| From 262,144 | `sort` | The same order, moving only the keys' low bytes, and only counting zeros (sorting/long_sort.stet) |
-| From 263,232 | `rank` | Counts every key in the scratch space, and moves nothing (sorting/long_rank.stet) |
-| In between, or from 2^32 | All | The general form, by low byte and then high (sorting/general.stet) |
+```stet
+import half { F16 }
+import local/halfsort
 
-`Int` ranks are counted in the scratch space from 2^32 values too. A long `sort` uses about 50 KB of
-stack, and the other calls use about 12 KB at most.
+fn main() -> u8 {
+  parts = Env.args().filter_map(argument => argument.to_int())
+  if parts.size != Env.args().size or not parts.all(part => 0 <= part <= 100) {
+    Log.line("each percentile must be a whole number from 0 to 100")
+    return 2
+  }
 
-`first_few` counts the keys twice, a byte at a time, to find where the cut falls. Then it copies out
-what makes the cut, and sorts only that (picking/pick_first_few.stet). `percentiles` counts every key in one pass,
-and searches the running totals for each part (picking/pick_percentiles.stet). So each takes time for the values plus
-time for the answers, however the values are arranged. Where +0 or another value keeps coming up,
-`percentiles` counts its copies a block at a time. It always looks for +0, and samples for the rest.
+  scores = [0.5, -2.0, 8.0, 0.5].map(F16.from_f64)
+  var answers = List.filled(parts.size, F16.from_bits(0))
+  var scratch = List.filled(halfsort.percentile_scratch_size, 0)
+  if halfsort.percentiles(scores, parts, 100, edit answers, edit scratch) > 0 {
+    Console.print("{answers}")
+  }
 
-Turning round checks the order in one pass, and reverses the numbers. With indexes, it first
-reverses those of each run of ties, so that they end up in their order (turning/turning.stet). Its time is
-in proportion to the number of values.
+  0
+}
+```
+
+```console
+$ stet run -- 50 90
+[0.5, 8]
+```
 
 ## Speed
-On one core of an Intel Xeon (Emerald Rapids, 2.5 GHz), in either format:
+These times are for either format, on one core of an Intel Xeon (Emerald Rapids, 2.5 GHz).
 
 | Job | Time | For each value |
 |-|-|-|
@@ -177,64 +277,42 @@ Sorting is quicker for some other jobs. `percentiles` takes at least 40 µs, whi
 15,000 values. `first_few` takes at least 1.3 µs, and stops paying once you want more than about a
 tenth of the values.
 
-## What's proved
-These hold for the public calls, for every input of every size, in both formats and both orders.
-- Both sorts put the numbers in order, with -0 below +0, and then the NaNs. Values that tie keep
-  their input order. No value is lost, repeated or changed by a bit.
-- `key` gives that same order. Ascending, -0 has the key just below +0's. In both orders, every NaN
-  has the highest key, and no number does.
-- Each index moves with its value, unchanged, whatever its type. Each rank is the position that the
-  sort gives that value, whether ranks are `u32`s or `Int`s.
-- Turning round returns true just when the values are in the order that you say, as they always are
-  after a sort in that order. It then puts each value and index where sorting in the other order
-  would. Otherwise it changes nothing.
-- An array that was turned round can be turned back, and then its values and indexes are what they
-  were, bit for bit.
-- `first_few` writes as many numbers as are wanted, or all that there are, and returns that count.
-  Each value and position is what the full sort has at that place, bit for bit, and no value is a
-  NaN. The rest of both buffers is left alone.
-- `percentiles` returns how many of the values aren't NaNs. Each answer is what the full sort has at
-  that part's exact place, bit for bit, and isn't a NaN. With no numbers, the answers are left
-  alone.
-- Scratch space beyond the documented size is left alone.
-- No call panics if its buffers' sizes are right, its parts and whole are in range, and it has at
-  most 2^32 values for `u32` ranks or positions.
-- No call runs forever.
-- No call allocates or frees memory. That's checked for this project's own builds (see below).
+## How it works
+The sorts always make two byte-wide passes, in a form that suits the array's size.
 
-The pass that counts two values at a time (passes/counting.stet) is proved to give a plain loop's counts.
-Ranking and picking can't change the values, since the compiler only lets them read those.
+| Values | Call | Form |
+|-|-|-|
+| Up to 256 | All | Low byte and then high, with counts that fit in bytes (sorting/short.stet) |
+| From 16,384 | `sort_with_indexes` | High byte and then low, within each bucket (sorting/long_sort_with_indexes.stet) |
+| From 262,144 | `sort` | The same order, moving only the keys' low bytes, and only counting zeros (sorting/long_sort.stet) |
+| From 263,232 | `rank` | Counts every key in the scratch space, and moves nothing (sorting/long_rank.stet) |
+| In between, or from 2^32 | All | The general form, by low byte and then high (sorting/general.stet) |
 
-The claims are on the calls in halfsort.stet, and proved.stet has the laws that follow from them.
-The steps for each form are in proofs/.
+`Int` ranks are counted in the scratch space from 2^32 values too. A long `sort` uses about 50 KB of
+stack, and the other calls use about 12 KB at most.
 
-### Where the proofs stop
-- The key's proof for `F16` reads the bits as IEEE 754 defines them. That it agrees with
-  `F16.to_f32` is only tested, on all 65,536 bit patterns.
-- That no call allocates or frees is checked for the programs in this project, with the types that
-  they use. To have it checked in yours, put `claim never allocates` and `claim never frees` on your
-  function that makes the call. It's never checked for a JavaScript build.
-- That `rank` and `first_few` never panic is proved for `u32` and for `Int` separately. So if your
-  own function is generic over `Rank` and claims that it never panics, your project also has to
-  call it with each rank type that you use.
-- Nothing is proved about speed or stack use, or that the sorts make just two passes.
+`first_few` counts the keys twice, a byte at a time, to find where the cut falls. Then it copies out
+what makes the cut, and sorts only that (picking/pick_first_few.stet). `percentiles` counts every
+key in one pass, and searches the running totals for each part (picking/pick_percentiles.stet). So
+each takes time for the values plus time for the answers, however the values are arranged. Where +0
+or another value keeps coming up, `percentiles` counts its copies a block at a time. It always looks
+for +0, and samples for the rest.
 
-### Checked on every call
-The buffers' sizes, the ranges of the parts and the whole, and the limit on `u32` ranks and
-positions. A call that gets one wrong panics before it changes anything.
+Turning round checks the order in one pass, and reverses the numbers. With indexes, it first
+reverses those of each run of ties, so that they end up in their order (turning/turning.stet). Its
+time is in proportion to the number of values.
 
-### Tested
-- The tests compare each form, and the turning and picking calls, with a comparison sort of decoded
-  values. They try the limit on ranks and positions with a small type that stands in for `u32`.
-- test/long_arrays.stet compares the built calls with the general form on long arrays.
-- test/long_percentiles.stet checks known percentiles of 16 million values.
-- test/half_zeros.sh checks that `percentiles` beats copying and sorting on 16 million values that
-  are half zeros, in 26 layouts.
-- test/own_types.sh checks that a caller's own `Half` or `Rank` doesn't compile.
-- test/generic_library.sh checks that a caller's library can be proved when it's generic over them.
-  slow/generic_picking.sh, which is run by hand, does the same for picking.
-- slow/largest.sh needs 17 GB of memory, so it's run by hand. It tries both sorts on 2^32 - 1 and
-  2^32 values (with indexes of no size), and `u32` ranks on 2^32 - 1 and 2^32 + 1. Ranking exactly
-  2^32 values would take 32 GB, so the script leaves that to the proof. It also tries `first_few` on
-  either side of the limit for `u32`, `percentiles` on 10,000,000,001 values, and turning round on
-  2^32 + 5.
+### Where the code is
+halfsort.stet has the public calls, and chooses a form for each. A module's tests are beside it, and
+its lemmas are in a file of the same name in that folder's proofs/.
+
+| Folder | What it has |
+|-|-|
+| sorting/ | Each form of `sort`, `sort_with_indexes` and `rank`, and the long sorts' helpers |
+| picking/ | `first_few` and `percentiles` |
+| turning/ | `turn_round` and `turn_round_with_indexes` |
+| order/ | The key, the types that the calls take, and the definition of a stable sort |
+| passes/ | What several calls share: counting, placing, blocks of keys and prefetching |
+| testing/ | The tests' slow model, inputs and helpers |
+| test/, slow/ | Scripts that try the built package |
+| bench/ | Five benchmarks, and the inputs and timing that they share |
