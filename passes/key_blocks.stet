@@ -102,17 +102,10 @@ pub inline fn drop(edit block: [u8], dropped: u16) -> Size {
     kept = masks.bitmask_x32(k => block.load_le16(row_bytes * row + 2 * k) != dropped)
     for part in 0..row_size / 8 {
       lanes = u8.wrap(kept >> (8 * part))
+      from = row_bytes * row + 16 * part
       spec before = block
-      pack(edit block, row_bytes * row + 16 * part, end, lanes)
-      proof eight_are_packed(
-        old block,
-        before,
-        block,
-        dropped,
-        row_bytes * row + 16 * part,
-        end,
-        lanes,
-      )
+      pack(edit block, from, end, lanes)
+      proof eight_are_packed(old block, before, block, dropped, from, end, lanes)
       end += 2 * lanes.count_ones()
     }
   }
