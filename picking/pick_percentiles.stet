@@ -55,10 +55,6 @@ pub fn percentiles<T: Half>(
   number_count = table[nan_key - 1]
   if number_count == 0 { return 0 }
   for at, part in parts {
-    invariant every i in 0..at {
-      is_number_at(answers[i], place_for(number_count, parts[i], whole) - 1, values, order)
-    }
-
     place = max(number_count.mul_div(part, whole, :ceiling) else never, 1)
     key = table.partition_point(total => total < place)
     prove place == place_for(number_count, part, whole) and place <= number_count
@@ -113,7 +109,6 @@ simd fn count_keys<T: Half>(values: [T], edit counts: [Int], order: Order) {
   for at in values.size / block_size * block_size..values.size {
     invariant are_counts_of(counts, all_keys[..at])
 
-    proof stable.one_more(all_keys, at)
     counts[keys.key(values[at], order)] += 1
   }
 }
@@ -136,8 +131,6 @@ inline fn add_keys(
 
   size = bytes.size / 2
   for group in 0..size / 8 {
-    invariant have_grown_by(old counts, counts, added[..8 * group])
-
     before_group(group)
     for k in 0..8 {
       invariant have_grown_by(old counts, counts, added[..8 * group + k])
@@ -150,7 +143,6 @@ inline fn add_keys(
   for k in size / 8 * 8..size {
     invariant have_grown_by(old counts, counts, added[..k])
 
-    proof stable.one_more(added, k)
     counts[bytes.load_le16(2 * k)] += 1
   }
 }
@@ -174,6 +166,7 @@ inline fn count_common_keys(
   var size = count_if_common(edit block, block_size, zero_key, edit counts, seen)
   size = count_if_common(edit block, size, common, edit counts, seen)
   while size >= min_copies {
+    // No key is lost, since each one that's dropped is counted.
     invariant size <= block_size and are_counted_or_left(seen, counts, keys_in(block[..2 * size]))
 
     // The counts only grow, so the zeros that are left can only get fewer.

@@ -30,7 +30,6 @@ proof fn one_step(next: [Int], digits: [Int], at: Int) {
   claim is_ready_for(taken(next, digits[at]), digits, at + 1)
 }
 
-// Four at once is the same as one at a time, since each step leaves `next` ready for another.
 proof fn four_steps(next: [Int], digits: [Int], at: Int) {
   require is_ready_for(next, digits, at),
     at + 4 <= digits.size,
@@ -44,6 +43,7 @@ proof fn four_steps(next: [Int], digits: [Int], at: Int) {
     and three[digits[at + 3]] == place(digits, at + 3)
   claim is_ready_for(taken(three, digits[at + 3]), digits, at + 4)
 
+  // Four at once is the same as one at a time, since each step leaves `next` ready for another.
   one_step(next, digits, at)
   one_step(one, digits, at + 1)
   one_step(two, digits, at + 2)

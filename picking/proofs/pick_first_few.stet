@@ -59,7 +59,6 @@ proof fn one_is_scanned(
   claim if is_taken { taken < count and places(all_keys)[at] < count }
 
   stable.places_split_at(all_keys, cut.key)
-  prove all_keys == all_keys[..at + 1] + all_keys[at + 1..]
 }
 
 proof fn block_is_passed(all_keys: [Int], cut: Cut, at: Int, end: Int, taken: Int, ties_left: Int) {

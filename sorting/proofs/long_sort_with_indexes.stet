@@ -140,8 +140,6 @@ proof fn steps_are_lows<T: Half>(values: [T], high: u8, order: Order) {
     keys.steps_from(lowest, values[i]) == keys.digit(values[i], :low, order)
       and identical(keys.after_steps(lowest, keys.digit(values[i], :low, order)), values[i])
   } by {
-    prove keys.digit(values[i], :high, order) == high
-    prove keys.key(values[i], order) & 0xff00 == u16(high) << 8
     keys.steps_are_low_bytes(values[i], order)
   }
 }
